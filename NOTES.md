@@ -1,0 +1,18 @@
+# Notes
+
+## Open questions about the spec
+- **What interrupts an edge?** We take it to be a pillar or another disc that stands on the edge.
+  The player doesn't, or nobody could step onto a floor. Nor do land, another floor's edge, or
+  anything inside the shape. So a disc can cross an edge only while nothing needs that floor.
+- **Does a floor include its own edges and corners?** We say yes. So a floor can hold up its own
+  corner, and a disc may be pushed off the shore if it completes a shape where it lands.
+- **Does "haul" mean pulling?** We say yes: a disc can be pulled as well as pushed.
+
+## Rules that must always hold
+1. A floor is there exactly when three or four notches point along all of its edges, and nothing
+   interrupts those edges.
+2. Neither I nor a disc is ever left over open water, and no two things share a tile.
+3. A move is refused only if it's blocked or something would fall, and then nothing changes.
+4. A move affects only me and one disc beside me. No disc is lost, and no notch changes its width.
+5. I can't get stuck: every move can be taken back by another move.
+6. Every gallery can be finished, and its replay does so by moves that I could make myself.
