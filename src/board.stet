@@ -15,6 +15,14 @@ pub type Move =
   | haul(Side)        // steps that way, and pulls the disc on the opposite side along
   | turn(Side, Spin)  // turns the disc on that side
 
+// Returns the side of the player on which a move acts on a disc, if there's one there.
+pub fn Move.disc_side(self) -> Side {
+  match self {
+    :walk(side) | :turn(side, _) => side
+    :haul(side) => side.opposite
+  }
+}
+
 pub type Refusal = blocked | no_disc | player_would_fall(Spot) | disc_would_fall(Spot)
 
 pub type Board {

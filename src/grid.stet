@@ -23,11 +23,11 @@ pub table Heading | dx: Step | dy: Step | title: Str {
 }
 
 // The ways that the player can walk or reach.
-pub table Side | heading: Heading | opposite: Side {
-  north        | :north           | :south
-  east         | :east            | :west
-  south        | :south           | :north
-  west         | :west            | :east
+pub table Side | heading: Heading | clockwise: Side | opposite: Side {
+  north        | :north           | :east           | :south
+  east         | :east            | :south          | :west
+  south        | :south           | :west           | :north
+  west         | :west            | :north          | :east
 }
 
 pub type Eighths = Int where -8 <= it <= 8
