@@ -35,17 +35,21 @@ pub fn Floor.covers(self, spot: Spot) -> Bool {
   @all_corners(corner => corner.opens_toward(spot.x - corner.at.x, spot.y - corner.at.y))
 }
 
-fn is_on_the_way(spot: Spot, from: Disc, length: Int) -> Bool {
-  from.at.steps_to(spot, from.first_lip) is some(steps) and steps < length
+fn is_nearer(spot: Spot, from: Spot, heading: Heading, length: Int) -> Bool {
+  from.steps_to(spot, heading) is some(steps) and steps < length
 }
 
-// Returns whether one disc's first lip and another's second point at each other, with nothing
-// between them.
+// Returns whether `to` lies along the heading, with no disc or pillar before it.
+pub fn is_in_sight(from: Spot, heading: Heading, to: Spot, discs: [Disc], pillars: [Spot]) -> Bool {
+  length = from.steps_to(to, heading) else return false
+  not discs.any(disc => is_nearer(disc.at, from, heading, length))
+    and not pillars.any(pillar => is_nearer(pillar, from, heading, length))
+}
+
+// Returns whether one disc's first lip and another's second point at each other, uninterrupted.
 fn has_edge(from: Disc, to: Disc, discs: [Disc], pillars: [Spot]) -> Bool {
-  length = from.at.steps_to(to.at, from.first_lip) else return false
   to.second_lip() == from.first_lip.turned(4)
-    and not discs.any(disc => is_on_the_way(disc.at, from, length))
-    and not pillars.any(pillar => is_on_the_way(pillar, from, length))
+    and is_in_sight(from.at, from.first_lip, to.at, discs, pillars)
 }
 
 fn next_corner(from: Disc, discs: [Disc], pillars: [Spot]) -> Disc? {

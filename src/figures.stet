@@ -1,0 +1,86 @@
+// Draws the things that stand on tiles, out of block characters, at any scale.
+import ./floors { Disc }
+
+// A tile is this many rows tall and twice as many columns wide, which looks square.
+pub type Scale = Int where 2 <= it <= max_scale
+pub const max_scale = 8
+
+pub type Figure = disc(Disc) | pillar | player | door
+
+type Stencil = [Str; 6]
+
+const pillar_stencil: Stencil = [
+  ".##########.",
+  "...######...",
+  "...######...",
+  "...######...",
+  "...######...",
+  ".##########.",
+]
+
+const player_stencil: Stencil = [
+  "....####....",
+  "....####....",
+  "..########..",
+  "..#.####.#..",
+  "....#..#....",
+  "...##..##...",
+]
+
+const door_stencil: Stencil = [
+  "....####....",
+  "..###..###..",
+  "..##....##..",
+  "..##....##..",
+  "..##....##..",
+  ".###....###.",
+]
+
+// x and y are measured from the middle of the tile, whose sides are `radius` away.
+fn Figure.has_ink(self, x: Int, y: Int, radius: Int) -> Bool {
+  stencil = match self {
+    :disc(disc) => return x * x + y * y <= radius * radius and not disc.opens_toward(x, y)
+    :pillar => pillar_stencil
+    :player => player_stencil
+    :door => door_stencil
+  }
+
+  line = stencil[(y + radius) * stencil.size / (2 * radius)]
+  line[(x + radius) * line.size / (2 * radius)] == '#'
+}
+
+// A character's cell is sampled 4 times across and 8 times down. Each hex digit of `ink` is a row
+// of samples, from the top.
+data Block { glyph: Char, ink: u32 }
+
+const blocks: List<Block> = [
+  Block { glyph: ' ', ink: 0x0000_0000 },
+  Block { glyph: '█', ink: 0xFFFF_FFFF },
+  Block { glyph: '▀', ink: 0xFFFF_0000 },
+  Block { glyph: '▄', ink: 0x0000_FFFF },
+  Block { glyph: '▌', ink: 0xCCCC_CCCC },
+  Block { glyph: '▐', ink: 0x3333_3333 },
+  Block { glyph: '▘', ink: 0xCCCC_0000 },
+  Block { glyph: '▝', ink: 0x3333_0000 },
+  Block { glyph: '▖', ink: 0x0000_CCCC },
+  Block { glyph: '▗', ink: 0x0000_3333 },
+  Block { glyph: '▛', ink: 0xFFFF_CCCC },
+  Block { glyph: '▜', ink: 0xFFFF_3333 },
+  Block { glyph: '▙', ink: 0xCCCC_FFFF },
+  Block { glyph: '▟', ink: 0x3333_FFFF },
+]
+
+// Returns the character that looks most like this cell of the figure's tile.
+pub fn Figure.glyph(self, column: Int, row: Int, scale: Scale) -> Char {
+  samples = 8 * scale
+  var ink: u32 = 0
+  for down in row * 8..(row + 1) * 8 {
+    for across in column * 4..(column + 1) * 4 {
+      has_ink = @has_ink(2 * across + 1 - samples, 2 * down + 1 - samples, radius: samples)
+      ink = (ink << 1) | if has_ink { 1 } else { 0 }
+    }
+  }
+
+  closest = blocks.min_by(block => (block.ink ^ ink).count_ones()) else panic("there are blocks")
+  closest.glyph
+}

@@ -1,0 +1,127 @@
+// Paints a visit: water, islands and figures. A floor gets no outline. It only hides the waves and
+// looks a little lighter, as an illusory shape does.
+import extra/tui { Color, Frame, Style }
+import ./figures { Figure, Scale }
+import ./floors { Floor }
+import ./grid { Spot }
+import ./visit { Visit }
+
+pub const water: Color = :rgb(10, 22, 48)
+pub const gold: Color = :rgb(255, 205, 80)
+pub const chalk: Color = :rgb(245, 242, 230)
+pub const mist: Color = :rgb(150, 168, 190)
+pub const coral: Color = :rgb(255, 120, 110)
+pub const mint: Color = :rgb(120, 240, 170)
+const wave: Color = :rgb(48, 96, 160)
+const amber: Color = :rgb(255, 145, 40)
+const stone: Color = :rgb(165, 130, 150)
+const sky: Color = :rgb(110, 215, 255)
+
+table background(is_land: Bool, is_floor: Bool) -> Color {
+  false | false => water
+  false | true  => :rgb(28, 42, 72)
+  true  | false => :rgb(62, 74, 66)
+  true  | true  => :rgb(80, 92, 86)
+}
+
+// What's worked out once for a whole picture.
+type Scene { visit: read Visit, floors: List<Floor>, scale: Scale }
+
+// Returns the largest scale at which a gallery fits, or none if there's too little room.
+pub fn scale_for(columns: Size, rows: Size) -> Scale? {
+  Scale.of(min(min(columns / (2 * grid.columns), rows / grid.rows), figures.max_scale))
+}
+
+// Fills the frame, with the gallery in the middle and open water around it.
+pub fn paint(edit frame: Frame, visit: Visit, scale: Scale) {
+  discs = visit.board.discs
+  standing = discs.filter_map(disc => floors.floor_from(disc, discs, visit.board.ground.pillars))
+  scene = Scene { visit, floors: standing, scale }
+  left = (frame.columns - 2 * scale * grid.columns) / 2
+  top = (frame.rows - scale * grid.rows) / 2
+  for row in 0..frame.rows {
+    for column in 0..frame.columns {
+      (glyph, style) = scene.cell(column - left, row - top)
+      frame.put(column, row, "{glyph}", style)
+    }
+  }
+}
+
+// The column and row count from the gallery's north-west corner, and may be outside it.
+fn Scene.cell(self, column: Int, row: Int) -> (Char, Style) {
+  open_water = (wave_glyph(column, row), Style { color: wave, background: water })
+  x = grid.Column.of(column.floor_div(2 * @scale)) else return open_water
+  y = grid.Row.of(row.floor_div(@scale)) else return open_water
+  spot = Spot { x, y }
+  (across, down) = (column % (2 * @scale), row % @scale)
+
+  is_land = @visit.board.ground.land.has(spot)
+  is_floor = @floors.any(floor => floor.all_corners(corner => {
+    (dx, dy) = @offset(column, row, corner.at)
+    corner.opens_toward(dx, dy)
+  }))
+
+  ground = background(is_land, is_floor)
+
+  if @figure_at(spot) is some((figure, color)) {
+    color_now = if @is_at_risk(spot) { coral } else { color }
+    return (figure.glyph(across, down, @scale), Style { color: color_now, background: ground })
+  }
+
+  if across == @scale and down == @scale / 2 {
+    if @is_at_risk(spot) {
+      return ('×', Style { color: coral, background: ground, bold: true })
+    }
+
+    if @is_aimed_at(spot) { return ('•', Style { color: gold, background: ground }) }
+    if is_land or @floors.any(floor => floor.covers(spot)) {
+      return ('·', Style { color: mist, background: ground })
+    }
+  }
+
+  if is_land or is_floor { (' ', Style { background: ground }) } else { open_water }
+}
+
+fn wave_glyph(column: Int, row: Int) -> Char {
+  if (column + 2 * row).floor_mod(4) < 2 { '~' } else { ' ' }
+}
+
+// Returns how far the middle of a cell is from the middle of a tile, in half columns.
+fn Scene.offset(self, column: Int, row: Int, spot: Spot) -> (Int, Int) {
+  (2 * column + 1 - (4 * spot.x + 2) * @scale, 4 * row + 2 - (4 * spot.y + 2) * @scale)
+}
+
+fn Scene.figure_at(self, spot: Spot) -> (Figure, Color)? {
+  position = @visit.board
+  if position.player == spot {
+    return (:player, if position.is_solved() { mint } else { sky })
+  }
+
+  if position.discs.find_where(disc => disc.at == spot) is some(index) {
+    return (:disc(position.discs[index]), @disc_color(index))
+  }
+
+  if position.ground.pillars.has(spot) { return (:pillar, stone) }
+  if position.ground.door == spot { (:door, mint) } else { none }
+}
+
+fn Scene.disc_color(self, index: Size) -> Color {
+  if @visit.disc_at_hand() != index { return chalk }
+  if @visit.is_holding { amber } else { gold }
+}
+
+// Returns whether the last move was refused because something would have sunk here.
+fn Scene.is_at_risk(self, spot: Spot) -> Bool {
+  @visit.refusal is some(:player_would_fall(at) | :disc_would_fall(at)) and at == spot
+}
+
+// Returns whether the disc at hand points at this tile. Once it's a corner it needs no aiming, and
+// marks along its lips would outline the floor.
+fn Scene.is_aimed_at(self, spot: Spot) -> Bool {
+  discs = @visit.board.discs
+  pillars = @visit.board.ground.pillars
+  disc = discs[@visit.disc_at_hand() else return false]
+  lips = [disc.first_lip, disc.second_lip()]
+  floors.floor_from(disc, discs, pillars) is none
+    and lips.any(lip => floors.is_in_sight(disc.at, lip, spot, discs, pillars))
+}
