@@ -4,7 +4,9 @@ import ./grid { Side }
 
 pub type Visit {
   pub readonly board: Board,
-  past: List<Board> = [],
+  pub readonly move_count: Size = 0,
+  // The earlier boards, each with its move count.
+  past: List<(Board, Size)> = [],
   // The side of the disc that would be turned or held. It's none only if no disc is in reach.
   pub readonly hand: Side? = none,
   pub readonly is_holding: Bool = false,
@@ -17,8 +19,6 @@ pub fn Visit.new(take start: Board) -> Visit {
   visit.reach(:north)
   visit
 }
-
-pub fn Visit.move_count(self) -> Size { @past.size }
 
 // Returns the index of the disc at hand.
 pub fn Visit.disc_at_hand(self) -> Size? { @board.disc_beside(try @hand) }
@@ -35,7 +35,8 @@ pub fn Visit.play(edit self, move: Move) {
     return
   }
 
-  @past.push(replace(edit @board, next))
+  @past.push((replace(edit @board, next), @move_count))
+  @move_count += 1
   @refusal = none
   @is_holding = move is :haul(_) or (@is_holding and @hand == move.disc_side())
   @reach(move.disc_side())
@@ -62,7 +63,22 @@ pub fn Visit.choose_next_disc(edit self) {
 }
 
 pub fn Visit.undo(edit self) {
-  if @past.pop() is some(previous) { @board = previous }
+  if @past.pop() is some(previous) { (@board, @move_count) = previous }
+  @settle()
+}
+
+// This can be undone too, so a slip of the finger loses nothing.
+pub fn Visit.restart(edit self) {
+  if @move_count > 0 {
+    (start, _) = @past[0]
+    @past.push((replace(edit @board, start), @move_count))
+    @move_count = 0
+  }
+
+  @settle()
+}
+
+fn Visit.settle(edit self) {
   @refusal = none
   @is_holding = false
   @reach(@hand else :north)

@@ -11,7 +11,7 @@ test "a held disc is hauled, pushed and turned until the player steps aside" {
   expect visit.is_holding and visit.board == parse_map(".. .. V1 @@ ..\n.. .. .. .. []")
 
   visit.step(:south)
-  expect not visit.is_holding and visit.hand is none and visit.move_count() == 5
+  expect not visit.is_holding and visit.hand is none and visit.move_count == 5
 }
 
 test "a disc that isn't held stays behind" {
@@ -39,7 +39,7 @@ test "a refused move is explained, and isn't counted" {
   visit.step(:east)
   expect visit.refusal == :blocked
   visit.turn(:clockwise)
-  expect visit.refusal == :no_disc and visit.move_count() == 0
+  expect visit.refusal == :no_disc and visit.move_count == 0
 }
 
 test "each solution can be played with the player's own controls, and undone to the start" {
@@ -59,13 +59,24 @@ test "each solution can be played with the player's own controls, and undone to 
     }
   }
 
-  expect visit.board.is_solved() and visit.move_count() == chosen.solution.size
+  expect visit.board.is_solved() and visit.move_count == chosen.solution.size
 
   for _ in 0..=chosen.solution.size { visit.undo() }
-  expect visit.board == chosen.start and visit.move_count() == 0
+  expect visit.board == chosen.start and visit.move_count == 0
 }
 
-type Action = step(Side) | turn(Spin) | hold | choose | undo
+test "a restart can be undone" {
+  var visit = Visit.new(parse_map("@@ .. .. []"))
+  visit.step(:east)
+  visit.step(:east)
+  visit.restart()
+  visit.restart()
+  expect visit.board.player.x == 0 and visit.move_count == 0
+  visit.undo()
+  expect visit.board.player.x == 2 and visit.move_count == 2
+}
+
+type Action = step(Side) | turn(Spin) | hold | choose | undo | restart
 
 test "the hand is on a disc whenever one is in reach" (actions: List<Action>) {
   var visit = Visit.new(parse_map(".. .. V0 ..\n.. L0 @@ ..\n.. .. V0 ..\n[] .. .. .."))
@@ -76,6 +87,7 @@ test "the hand is on a disc whenever one is in reach" (actions: List<Action>) {
       :hold => visit.hold_or_let_go()
       :choose => visit.choose_next_disc()
       :undo => visit.undo()
+      :restart => visit.restart()
     }
 
     is_in_reach = Side.all.any(side => visit.board.disc_beside(side) is not none)
