@@ -22,7 +22,7 @@ pub const all: List<Gallery> = [
     "Three Notches",
     "Two notches agree. Stand beside the third, turn it, and cross to the door.",
     """
-      ~~ ~~ .. .. .. ~~ ~~ ~~ ~~ ~~ ~~ .. ~~
+      ~~ ~~ .. .. ~~ ~~ ~~ ~~ ~~ ~~ ~~ ~~ ~~
       ~~ .. .. V3 ~~ ~~ ~~ ~~ ~~ ~~ ~~ ~~ ~~
       ~~ .. .. .. ~~ ~~ ~~ ~~ ~~ .. .. ~~ ~~
       ~~ .. .. ~~ ~~ ~~ ~~ ~~ .. .. .. [] ~~
@@ -36,13 +36,13 @@ pub const all: List<Gallery> = [
     "Four Corners",
     "Four wide notches make a rectangle. Walk into a disc to push it.",
     """
-      ~~ ~~ .. .. .. ~~ ~~ ~~ ~~ ~~ ~~ .. ~~
+      ~~ ~~ .. .. ~~ ~~ ~~ ~~ ~~ ~~ ~~ ~~ ~~
       ~~ .. L2 .. ~~ ~~ ~~ ~~ ~~ L4 .. ~~ ~~
       ~~ .. .. .. ~~ ~~ ~~ ~~ ~~ .. .. .. ~~
       ~~ @@ .. .. ~~ ~~ ~~ ~~ ~~ ~~ .. [] ~~
       ~~ .. .. L3 ~~ ~~ ~~ ~~ ~~ .. .. .. ~~
       ~~ ~~ ~~ .. ~~ ~~ ~~ ~~ ~~ L6 .. ~~ ~~
-      ~~ ~~ .. .. .. ~~ ~~ ~~ ~~ ~~ ~~ .. ~~
+      ~~ ~~ ~~ ~~ ~~ ~~ ~~ ~~ ~~ ~~ ~~ ~~ ~~
       """,
     "n n e s e s s s- s- s- n e e e e e e e e",
   ),
@@ -98,7 +98,7 @@ pub const all: List<Gallery> = [
       @@ .. ~~ ~~ ~~ ~~ ~~ ~~ ~~ ~~ ~~ .. ~~
       .. .. ~~ ~~ ~~ .. .. ~~ ~~ ~~ ~~ ~~ ~~
       .. L1 ~~ ~~ .. V6 .. .. ~~ ~~ L6 ~~ ~~
-      ~~ ~~ .. .. .. ~~ ~~ ~~ ~~ ~~ ~~ .. ~~
+      ~~ ~~ ~~ ~~ .. .. .. ~~ ~~ ~~ ~~ ~~ ~~
       """,
     "e s s- e e e e e s E w+ w+ w+ n e n e n e e e",
   ),
@@ -122,7 +122,7 @@ pub const all: List<Gallery> = [
     """
       ~~ ~~ ~~ ~~ ~~ ~~ ~~ ~~ ~~ ~~ .. V4 ..
       ~~ ~~ ~~ ~~ ~~ ~~ ~~ ~~ ~~ ~~ ~~ .. []
-      ~~ ~~ .. .. .. ~~ ~~ ~~ ~~ ~~ ~~ .. ~~
+      ~~ ~~ .. .. ~~ ~~ ~~ ~~ ~~ ~~ ~~ ~~ ~~
       ~~ .. .. .. .. ~~ ~~ ~~ ~~ ~~ ~~ ~~ ~~
       ~~ @@ .. V6 .. .. .. ~~ ~~ ~~ ~~ ~~ ~~
       ~~ .. .. .. .. .. ~~ ~~ ~~ ~~ ~~ L6 ..
