@@ -7,7 +7,13 @@ pub type GalleryIndex = Int where 0 <= it < galleries.all.size
 // `best` is the fewest moves in which the player has reached the door.
 pub data Progress { visit: Visit, best: Size? = none }
 
-pub type App { pub readonly progress: List<Progress>, pub current: GalleryIndex = 0 }
+pub type Screen = playing | help | choosing(selected: GalleryIndex)
+
+pub type App {
+  pub readonly progress: List<Progress>,
+  pub readonly current: GalleryIndex = 0,
+  pub screen: Screen = :playing,
+}
 
 pub fn App.new() -> App {
   App { progress: galleries.all.map(gallery => Progress { visit: Visit.new(gallery.start) }) }
@@ -16,6 +22,9 @@ pub fn App.new() -> App {
 pub fn App.gallery(self) -> read Gallery { galleries.all[@current] }
 
 pub fn App.visit(self) -> read Visit { @progress[@current].visit }
+
+// Each gallery is found as it was left.
+pub fn App.open(edit self, index: GalleryIndex) { (@current, @screen) = (index, :playing) }
 
 // Changes the open gallery, and records it if the player is then at the door.
 pub fn App.act(edit self, action: fn(edit Visit)) {

@@ -1,7 +1,7 @@
 // What the screen shows, and what each key does.
 import extra/term_ui as ui
 import extra/tui { Color, Key, Run, Style }
-import ./app { App }
+import ./app { App, GalleryIndex }
 import ./board { Refusal }
 import ./galleries
 import ./grid { Side }
@@ -28,10 +28,29 @@ const playing_hints: List<Hint> = [
   ("space", "hold"),
   ("tab", "switch"),
   ("u", "undo"),
+  ("?", "help"),
   ("q", "quit"),
 ]
 
-const crossed_hints: List<Hint> = [("enter", "go on"), ("r", "play again"), ("q", "quit")]
+const crossed_hints: List<Hint> = [
+  ("enter", "go on"),
+  ("r", "play again"),
+  ("g", "galleries"),
+  ("q", "quit"),
+]
+
+const all_keys: List<Hint> = [
+  ("←↑↓→ hjkl", "walk, and push a disc that's in the way"),
+  ("z x", "turn the gold disc counterclockwise or clockwise"),
+  ("space", "hold the gold disc, so that backing away hauls it"),
+  ("tab", "switch to another disc beside you"),
+  ("u r", "undo a move, or restart the gallery"),
+  ("g", "choose a gallery"),
+]
+
+const rules = "Reach the green door. A triangle or rectangle bears weight when each corner's notch "
+  + "points along both of its edges, and no pillar or disc stands on an edge. Any move that would "
+  + "leave you or a disc over open water is refused."
 
 table explanation(refusal: Refusal) -> Str {
   :blocked              => "Something is in the way."
@@ -42,7 +61,12 @@ table explanation(refusal: Refusal) -> Str {
 
 // This runs again after every key or timer, so the state changes only inside a handler.
 pub fn show(edit app: App) {
-  ui.column(height: :fill, style: ink(picture.mist), () => play_screen(edit app))
+  ui.column(height: :fill, style: ink(picture.mist), () => match app.screen {
+    :playing => play_screen(edit app)
+    :help => help_screen(edit app)
+    :choosing(selected) => gallery_list(edit app, selected)
+  })
+
   if ui.is_pressed(:char('q')) { ui.quit() }
 }
 
@@ -54,13 +78,15 @@ fn play_screen(edit app: App) {
   hint_line(if is_crossed { crossed_hints } else { playing_hints })
 
   if is_crossed {
-    if ui.is_pressed(:enter) and app.next_uncrossed() is some(next) { app.current = next }
+    if ui.is_pressed(:enter) and app.next_uncrossed() is some(next) { app.open(next) }
   } else {
     handle_moves(edit app)
   }
 
   if ui.is_pressed(:char('u')) { app.act((edit played) => played.undo()) }
   if ui.is_pressed(:char('r')) { app.act((edit played) => played.restart()) }
+  if ui.is_pressed(:char('?')) { app.screen = :help }
+  if ui.is_pressed(:char('g')) or ui.is_pressed(:escape) { app.screen = :choosing(app.current) }
 }
 
 fn handle_moves(edit app: App) {
@@ -72,6 +98,62 @@ fn handle_moves(edit app: App) {
   if ui.is_pressed(:char('x')) { app.act((edit played) => played.turn(:clockwise)) }
   if ui.is_pressed(:char(' ')) { app.act((edit played) => played.hold_or_let_go()) }
   if ui.is_pressed(:tab) { app.act((edit played) => played.choose_next_disc()) }
+}
+
+fn help_screen(edit app: App) {
+  page(() => {
+    ui.text(rules, style: ink(picture.chalk))
+    ui.column(
+      () => for (key, action) in all_keys {
+        ui.row(gap: 2, () => {
+          ui.label(key, style: ink(picture.gold), width: :fixed(9))
+          ui.label(action, style: ink(picture.mist))
+        })
+      }
+    )
+  })
+
+  hint_line([("esc", "back"), ("q", "quit")])
+
+  if ui.is_pressed(:escape) or ui.is_pressed(:enter) or ui.is_pressed(:char('?')) {
+    app.screen = :playing
+  }
+}
+
+fn gallery_list(edit app: App, selected: GalleryIndex) {
+  count = galleries.all.size
+  page(() => {
+    moved = ui.list("galleries", count, selected, height: :at_most(count), index => {
+      record = if app.progress[index].best is some(best) { "crossed in {best} moves" } else { "" }
+      number = "{index + 1}".pad_start(3)
+      ui.label("{number}  {galleries.all[index].title.pad_end(30)}{record}")
+    })
+
+    app.screen = :choosing(moved)
+  })
+
+  hint_line([("↑↓", "choose"), ("enter", "open"), ("esc", "back"), ("q", "quit")])
+
+  if ui.is_pressed(:char('k')) { app.screen = :choosing(max(selected - 1, 0)) }
+  if ui.is_pressed(:char('j')) { app.screen = :choosing(min(selected + 1, count - 1)) }
+  if ui.is_pressed(:enter) { app.open(selected) }
+  if ui.is_pressed(:escape) or ui.is_pressed(:char('g')) { app.screen = :playing }
+}
+
+// Centers the content below the game's name.
+fn page(content: fn()) {
+  ui.spacer()
+  ui.row(() => {
+    ui.spacer()
+    ui.column(width: :fixed(62), gap: 1, () => {
+      ui.label("Floors That Aren't There", style: Style { ..ink(picture.gold), bold: true })
+      content()
+    })
+
+    ui.spacer()
+  })
+
+  ui.spacer()
 }
 
 fn ink(color: Color) -> Style { Style { color, background: picture.water } }

@@ -19,7 +19,7 @@ fn screen_after(keys: Str) -> Text {
 
 test "each gallery opens with its title and its whole lesson" {
   var player = Player.new()
-  player.app.current = each(0..galleries.all.size)
+  player.app.open(each(0..galleries.all.size))
   screen = player.press("")
   expect screen.contains(player.app.gallery().title)
     and screen.contains(player.app.gallery().lesson)
@@ -60,6 +60,24 @@ test "the best crossing is kept" {
   expect player.app.progress[0].best == 15
 }
 
+test "any gallery can be chosen, and each is found as it was left" {
+  expect screen_after("gjj\x1b[B\x1b[Ak\r") == screen_after(first_solution + "\r")
+  expect screen_after("klgj\rlgk\r") == screen_after("kl")
+  expect screen_after("klgjjg") == screen_after("kl")
+  expect screen_after(first_solution + "g").contains("crossed in 15 moves")
+}
+
+test "the help gives the rules and every key, and takes no moves" {
+  expect all_keys.all(((_, action)) => screen_after("?").contains(action))
+  expect screen_after("?").contains("refused.") and screen_after("?kl?") == screen_after("")
+}
+
+test "q quits from every screen" {
+  var player = Player.new()
+  _ = player.press(each("", "?", "g", first_solution) + "q")
+  expect player.session.has_quit()
+}
+
 test "a window that's too small says so" {
   var player = Player.new((51, 17))
   expect player.press("").contains("Please enlarge the window.")
@@ -67,5 +85,5 @@ test "a window that's too small says so" {
 
 test "a screen of any size can be drawn" (columns: u8, rows: u8) {
   var player = Player.new((Int(columns), Int(rows) / 3))
-  _ = player.press("")
+  for keys in ["", "?", "?g"] { _ = player.press(keys) }
 }
