@@ -1,5 +1,6 @@
 // The whole game's state: which gallery is open, and how far the player has got in each.
 import ./galleries { Gallery }
+import ./replay { Replay }
 import ./visit { Visit }
 
 pub type GalleryIndex = Int where 0 <= it < galleries.all.size
@@ -7,7 +8,7 @@ pub type GalleryIndex = Int where 0 <= it < galleries.all.size
 // `best` is the fewest moves in which the player has reached the door.
 pub data Progress { visit: Visit, best: Size? = none }
 
-pub type Screen = playing | help | choosing(selected: GalleryIndex)
+pub type Screen = playing | help | choosing(selected: GalleryIndex) | watching(Replay)
 
 pub type App {
   pub readonly progress: List<Progress>,

@@ -6,7 +6,10 @@ import ./board { Refusal }
 import ./galleries
 import ./grid { Side }
 import ./picture
+import ./replay { Replay }
 import ./visit { Visit }
+
+const replay_beat = 350ms
 
 const step_keys: List<(Key, Side)> = [
   (:up, :north),
@@ -45,6 +48,7 @@ const all_keys: List<Hint> = [
   ("space", "hold the gold disc, so that backing away hauls it"),
   ("tab", "switch to another disc beside you"),
   ("u r", "undo a move, or restart the gallery"),
+  ("s", "watch a solution"),
   ("g", "choose a gallery"),
 ]
 
@@ -65,6 +69,7 @@ pub fn show(edit app: App) {
     :playing => play_screen(edit app)
     :help => help_screen(edit app)
     :choosing(selected) => gallery_list(edit app, selected)
+    :watching(_) => replay_screen(edit app)
   })
 
   if ui.is_pressed(:char('q')) { ui.quit() }
@@ -85,6 +90,7 @@ fn play_screen(edit app: App) {
 
   if ui.is_pressed(:char('u')) { app.act((edit played) => played.undo()) }
   if ui.is_pressed(:char('r')) { app.act((edit played) => played.restart()) }
+  if ui.is_pressed(:char('s')) { app.screen = :watching(Replay.new(app.gallery())) }
   if ui.is_pressed(:char('?')) { app.screen = :help }
   if ui.is_pressed(:char('g')) or ui.is_pressed(:escape) { app.screen = :choosing(app.current) }
 }
@@ -98,6 +104,47 @@ fn handle_moves(edit app: App) {
   if ui.is_pressed(:char('x')) { app.act((edit played) => played.turn(:clockwise)) }
   if ui.is_pressed(:char(' ')) { app.act((edit played) => played.hold_or_let_go()) }
   if ui.is_pressed(:tab) { app.act((edit played) => played.choose_next_disc()) }
+}
+
+// The player's own visit is left alone, and watching doesn't count as crossing.
+fn replay_screen(edit app: App) {
+  if app.screen is :watching(shown) {
+    title_line(app, "solution: move {shown.visit.move_count} of {app.gallery().solution.size}")
+    islands(shown.visit)
+    message = if shown.is_over() {
+      "That's one way across. Your own game is as you left it."
+    } else {
+      app.gallery().lesson[..]
+    }
+
+    ui.label(message, style: ink(picture.chalk), align: :center)
+    hint_line([
+      ("space", if shown.is_paused { "play" } else { "pause" }),
+      ("← →", "step"),
+      ("esc", "back to your game"),
+      ("q", "quit"),
+    ])
+  }
+
+  if edit app.screen is :watching(running) { handle_replay(edit running) }
+  if ui.is_pressed(:escape) or ui.is_pressed(:char('s')) { app.screen = :playing }
+}
+
+fn handle_replay(edit running: Replay) {
+  if not running.is_paused and not running.is_over() and ui.every("replay", replay_beat) {
+    running.forward()
+  }
+
+  if ui.is_pressed(:char(' ')) { running.is_paused = not running.is_paused }
+  if ui.is_pressed(:right) or ui.is_pressed(:char('l')) {
+    running.is_paused = true
+    running.forward()
+  }
+
+  if ui.is_pressed(:left) or ui.is_pressed(:char('h')) {
+    running.is_paused = true
+    running.back()
+  }
 }
 
 fn help_screen(edit app: App) {

@@ -72,9 +72,48 @@ test "the help gives the rules and every key, and takes no moves" {
   expect screen_after("?").contains("refused.") and screen_after("?kl?") == screen_after("")
 }
 
+// Lets the replay's timer fire this many times.
+fn Player.wait(edit self, beats: Int) -> Text {
+  for _ in 1..beats {
+    @session.advance(replay_beat)
+    _ = @press("")
+  }
+
+  @session.advance(replay_beat)
+  @press("")
+}
+
+test "every replay reaches the door, and leaves the player's own game alone" {
+  var player = Player.new()
+  player.app.open(each(0..galleries.all.size))
+  before = player.press("kl")
+  _ = player.press("s" + "l".repeat(player.app.gallery().solution.size + 1))
+  expect player.app.screen is :watching(shown) and shown.visit.board.is_solved()
+  expect player.press("s") == before and player.app.progress.all(progress => progress.best is none)
+}
+
+test "a replay runs by itself, and can be paused and stepped" {
+  var player = Player.new()
+  expect player.press("s").contains("move 0 of 15") and player.wait(3).contains("move 3 of 15")
+  _ = player.press(" ")
+  expect player.wait(2).contains("move 3 of 15")
+  expect player.press("hhhhll ").contains("move 2 of 15")
+  expect player.wait(20).contains("That's one way across.")
+}
+
+test "no keys break the screen" (choices: List<u8>) {
+  var player = Player.new((52, 17))
+  _ = player.press("")
+  for choice in choices.first_items(20) {
+    events = player.session.active_events()
+    player.session.send_event(events[choice % events.size])
+    expect not player.press("").is_blank() or player.session.has_quit()
+  }
+}
+
 test "q quits from every screen" {
   var player = Player.new()
-  _ = player.press(each("", "?", "g", first_solution) + "q")
+  _ = player.press(each("", "?", "g", "s", first_solution) + "q")
   expect player.session.has_quit()
 }
 
@@ -85,5 +124,5 @@ test "a window that's too small says so" {
 
 test "a screen of any size can be drawn" (columns: u8, rows: u8) {
   var player = Player.new((Int(columns), Int(rows) / 3))
-  for keys in ["", "?", "?g"] { _ = player.press(keys) }
+  for keys in ["", "?", "?g", "gs"] { _ = player.press(keys) }
 }
