@@ -1,6 +1,7 @@
 // One position in a gallery, and the moves that lead from it.
 import ./floors { Disc }
 import ./grid { Eighths, Side, Spot }
+import ./move_rule
 
 // The part of a gallery that never moves. A tile that isn't land or a pillar is water.
 pub data Ground { land: List<Spot>, pillars: List<Spot>, door: Spot }
@@ -30,9 +31,15 @@ pub type Board {
   pub readonly discs: List<Disc>,
   pub readonly player: Spot,
 }
+  // Nothing is stacked, and nothing is over open water.
+  claim move_rule.is_safe(@ground, @discs, @player)
 
-// Every position is made here, so none can have anything stacked or over open water.
 pub fn Board.new(take ground: Ground, take discs: List<Disc>, player: Spot) -> Board {
+  claim succeeds == move_rule.is_safe(old ground, old discs, player)
+  claim if succeeds {
+    result.ground == old ground and result.discs == old discs and result.player == player
+  }
+
   if is_crowded(ground, discs, player) { fail Refusal.blocked }
   if not bears(ground, discs, player) { fail Refusal.player_would_fall(player) }
   if discs.first_where(disc => not bears(ground, discs, disc.at)) is some(disc) {
@@ -43,6 +50,8 @@ pub fn Board.new(take ground: Ground, take discs: List<Disc>, player: Spot) -> B
 }
 
 fn is_crowded(ground: Ground, discs: [Disc], player: Spot) -> Bool {
+  claim result == not move_rule.nothing_overlaps(ground, discs, player)
+
   ground.pillars.has(player) or discs.any(disc => {
     disc.at == player
       or ground.pillars.has(disc.at)
@@ -65,6 +74,17 @@ pub fn Board.disc_beside(self, side: Side) -> Size? {
 // Returns the position after a move, or fails with the reason that it's refused. Only the result
 // counts, so a move may swap one floor for another under something.
 pub fn Board.after(self, move: Move) -> Board {
+  claim if succeeds {
+    result.ground == @ground and move_rule.leads_to(self, move, result.discs, result.player)
+  }
+
+  // No safe move is refused.
+  claim every safe: Board {
+    if safe.ground == @ground and move_rule.leads_to(self, move, safe.discs, safe.player) {
+      succeeds and result == safe
+    }
+  }
+
   var discs = @discs, player = @player
   match move {
     :walk(side) => {

@@ -30,6 +30,13 @@ fn Visit.reach(edit self, first: Side) {
 }
 
 pub fn Visit.play(edit self, move: Move) {
+  // A refused move changes nothing, and any other is one that the board allows.
+  claim if @refusal is none {
+    @board == (old @board).after(move)
+  } else {
+    @board == old @board and @move_count == old @move_count and @past == old @past
+  }
+
   next = @board.after(move) catch refusal {
     @refusal = refusal
     return
