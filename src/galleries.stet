@@ -130,4 +130,72 @@ pub const all: List<Gallery> = [
       """,
     "n e e s w s e e e+ e+ e+ e n e e e n e n e n e e",
   ),
+  gallery(
+    "Return Fare",
+    "Deliver a corner, then come back for the crossing that you really want.",
+    """
+      ~~ .. ~~ ~~ ~~ ~~ ~~ ~~ ~~ ~~ .. V5 ~~
+      .. .. ~~ ~~ ~~ ~~ ~~ ~~ ~~ ~~ .. .. ..
+      .. V0 ~~ ~~ ~~ ~~ ~~ ~~ ~~ ~~ ~~ .. []
+      @@ .. ~~ ~~ ~~ ~~ ~~ ~~ ~~ ~~ ~~ .. ~~
+      .. L3 ~~ ~~ .. .. .. ~~ ~~ ~~ ~~ ~~ ~~
+      .. L0 ~~ ~~ .. V6 .. .. ~~ ~~ ~~ ~~ ~~
+      ~~ ~~ ~~ ~~ .. .. .. ~~ ~~ ~~ ~~ ~~ ~~
+      """,
+    """
+      e n n+ n+ n+ s w s e n e e s E E s n E s w w s e n S W n e e+ e+ e+ e+ N w w n w n w n
+      n- e e e e e e e e e e e s
+      """,
+  ),
+  gallery(
+    "Second Thoughts",
+    "The first floor is too small for the job. Cross it, then build it again.",
+    """
+      ~~ ~~ ~~ ~~ ~~ .. V4 .. ~~ ~~ ~~ ~~ ~~
+      .. .. .. ~~ ~~ .. .. .. ~~ ~~ ~~ ~~ ~~
+      L6 .. .. ~~ ~~ ~~ L4 .. ~~ ~~ ~~ .. ..
+      @@ .. .. ~~ ~~ ~~ .. ~~ ~~ ~~ ~~ .. []
+      .. .. ~~ ~~ ~~ .. .. ~~ ~~ ~~ ~~ V6 ..
+      .. L0 ~~ ~~ ~~ .. L6 ~~ ~~ ~~ ~~ ~~ ~~
+      ~~ ~~ ~~ ~~ ~~ ~~ ~~ ~~ ~~ ~~ ~~ ~~ ~~
+      """,
+    """
+      e n E w+ w+ w+ w+ e e e e n S S S w s e n e n w w w w e e e s s W n e n n W w w w s e s
+      E E E w- w- w- n n e n n w w s e e- e s e e s e e e
+      """,
+  ),
+  gallery(
+    "Letting Go",
+    "Corners can hang over the water. Mind the order in which you give them up.",
+    """
+      ~~ ~~ ~~ ~~ ~~ ~~ .. .. ~~ ~~ ~~ ~~ ~~
+      .. V5 V6 ~~ ~~ .. .. L6 ~~ ~~ ~~ ~~ ~~
+      .. .. L2 ~~ ~~ ~~ .. .. ~~ ~~ ~~ .. ..
+      @@ ~~ .. ~~ ~~ ~~ .. .. ~~ ~~ ~~ .. []
+      .. .. .. ~~ ~~ ~~ .. ~~ ~~ ~~ ~~ V6 ..
+      .. .. ~~ ~~ ~~ .. V6 ~~ ~~ ~~ ~~ ~~ ~~
+      ~~ ~~ ~~ ~~ ~~ ~~ ~~ ~~ ~~ ~~ ~~ ~~ ~~
+      """,
+    """
+      s e e n S w w n n e e n- n- n- s s- s- s w s W n n n e e S s w w n n e n- n- n e s s e s
+      E w- w- e e n n e n n- n- n- e s e s e e e
+      """,
+  ),
+  gallery(
+    "The Last Room",
+    "Three triangles from five discs. Each floor pays for the next.",
+    """
+      .. .. V1 ~~ ~~ ~~ .. .. ~~ ~~ ~~ ~~ ~~
+      ## .. .. ~~ ~~ .. .. .. ~~ ~~ ~~ V5 []
+      @@ L7 .. ~~ ~~ .. .. ~~ ~~ ~~ ~~ .. ##
+      .. .. ~~ ~~ ~~ ~~ ~~ ~~ ~~ ~~ ~~ ~~ ~~
+      .. .. ~~ ~~ ~~ ~~ ~~ ~~ ~~ ~~ ~~ ~~ ~~
+      ~~ ~~ ~~ ~~ .. .. V6 ~~ ~~ ~~ ~~ ~~ ~~
+      ~~ ~~ ~~ ~~ .. .. L6 ~~ ~~ ~~ ~~ ~~ ~~
+      """,
+    """
+      s e S w n n e n e S w n n e s w s s n W s e n n n+ n+ s s s+ s e e e e s s e+ n n w w w
+      w N N n S w s s e n w n e n- e e e e s e s s+ s+ n n n n+ n+ e e e e s e n e
+      """,
+  ),
 ]
