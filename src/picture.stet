@@ -9,10 +9,10 @@ import ./visit { Visit }
 pub const water: Color = :rgb(10, 22, 48)
 pub const gold: Color = :rgb(255, 205, 80)
 pub const chalk: Color = :rgb(245, 242, 230)
-pub const mist: Color = :rgb(150, 168, 190)
+pub const mist: Color = :rgb(180, 182, 186)
 pub const coral: Color = :rgb(255, 120, 110)
 pub const mint: Color = :rgb(120, 240, 170)
-const wave: Color = :rgb(48, 96, 160)
+const wave: Color = :rgb(30, 115, 135)
 const amber: Color = :rgb(255, 145, 40)
 const stone: Color = :rgb(165, 130, 150)
 const sky: Color = :rgb(110, 215, 255)

@@ -30,3 +30,15 @@ test "a refusal marks the tile where something would sink" {
 
 expect scale_for(80, 21) == 3 and scale_for(52, 14) == 2 and scale_for(999, 999) == 8
 expect scale_for(51, 14) is none and scale_for(52, 13) is none
+
+// Returns the codes that select this color on a terminal that has only 16.
+fn basic_codes(color: Color) -> Text {
+  tui.format_runs([tui.Run { text: "x", style: Style { color } }], :ansi16)
+}
+
+test "even with 16 colors, the waves, marks and figures stand out from what's behind them" {
+  expect basic_codes(wave) != basic_codes(water)
+
+  ink = each(gold, chalk, mist, coral, mint, amber, stone, sky)
+  expect basic_codes(ink) != basic_codes(background(each(true, false), each(true, false)))
+}
