@@ -44,3 +44,8 @@ pub fn App.next_uncrossed(self) -> GalleryIndex? {
 
   none
 }
+
+// Opens the next gallery to cross, or the list once they've all been crossed.
+pub fn App.go_on(edit self) {
+  if @next_uncrossed() is some(next) { @open(next) } else { @screen = :choosing(@current) }
+}

@@ -83,7 +83,7 @@ fn play_screen(edit app: App) {
   hint_line(if is_crossed { crossed_hints } else { playing_hints })
 
   if is_crossed {
-    if ui.is_pressed(:enter) and app.next_uncrossed() is some(next) { app.open(next) }
+    if ui.is_pressed(:enter) { app.go_on() }
   } else {
     handle_moves(edit app)
   }

@@ -1,3 +1,5 @@
+import ./board { Move }
+
 const first_solution = "jlxxklllllllllk"
 
 type Player { app: App, session: ui.Session }
@@ -52,6 +54,43 @@ test "the door ends a gallery, and Enter goes on to the next" {
   expect screen_after(first_solution + "hh").contains("Crossed in 15 moves.")
   expect screen_after(first_solution + "\r").contains("Four Corners")
   expect screen_after("\r").contains("Three Notches")
+}
+
+table step_key(side: Side) -> Str {
+  :north => "k"
+  :east  => "l"
+  :south => "j"
+  :west  => "h"
+}
+
+// Makes a move with the keys, as a person would.
+fn Player.make(edit self, move: Move) {
+  if move is not :walk(_) {
+    for _ in 0..4 {
+      if @app.visit().hand != move.disc_side() { _ = @press("\t") }
+    }
+  }
+
+  if @app.visit().is_holding != (move is :haul(_)) { _ = @press(" ") }
+  _ = @press(match move {
+    :walk(side) | :haul(side) => step_key(side)
+    :turn(_, :clockwise) => "x"
+    :turn(_, :counterclockwise) => "z"
+  })
+}
+
+test "the whole game can be finished from the keyboard, and then Enter shows the results" {
+  set_time_limit(120s)
+  var player = Player.new()
+  for index, gallery in galleries.all {
+    for move in gallery.solution { player.make(move) }
+    screen = player.press("")
+    expect screen.contains("Crossed in {gallery.solution.size} moves.")
+    expect screen.contains("That's every gallery") == (index == galleries.all.size - 1)
+    _ = player.press("\r")
+  }
+
+  expect player.press("").count("crossed in") == galleries.all.size
 }
 
 test "the best crossing is kept" {
