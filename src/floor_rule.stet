@@ -110,5 +110,7 @@ proof fn turns_right(a: Disc, b: Disc, c: Disc) {
   prove first > 0 and b.at.x - a.at.x == first * before.dx and b.at.y - a.at.y == first * before.dy
   prove second > 0 and c.at.x - b.at.x == second * after.dx and c.at.y - b.at.y == second * after.dy
   prove before.dx * after.dy - before.dy * after.dx > 0
+
+  // The turn is the product of the two lengths and the turn between their headings.
   prove side_of(a.at, b.at, c.at) == first * second * (before.dx * after.dy - before.dy * after.dx)
 }
