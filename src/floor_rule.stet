@@ -1,7 +1,18 @@
 // The spec's rule for floors, in plain geometry. floors.stet is proved to follow it, so keep the
 // two apart: this looks at every choice of corners, where the code follows the notches.
-import ./floors { Disc, Floor }
+import ./floors { Disc, Floor, Notch }
 import ./grid { Heading, Spot }
+
+// The second lip is 45° clockwise from the first in a narrow notch, and 90° in a wide one. The two
+// products are the angle's sine and cosine, both times the same length.
+pub spec fn opens_by(notch: Notch, first: Heading, second: Heading) -> Bool {
+  sine = first.dx * second.dy - first.dy * second.dx
+  cosine = first.dx * second.dx + first.dy * second.dy
+  sine > 0 and match notch {
+    :narrow => cosine == sine
+    :wide => cosine == 0
+  }
+}
 
 pub spec fn points_at(from: Spot, lip: Heading, to: Spot) -> Bool {
   (to.x - from.x) * lip.dy == (to.y - from.y) * lip.dx

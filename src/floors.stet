@@ -12,7 +12,11 @@ pub table Notch | eighths: Eighths {
 // The notch opens clockwise from its first lip to its second.
 pub data Disc { at: Spot, notch: Notch, first_lip: Heading }
 
-pub fn Disc.second_lip(self) -> Heading { @first_lip.turned(@notch.eighths) }
+pub fn Disc.second_lip(self) -> Heading {
+  claim floor_rule.opens_by(@notch, @first_lip, result)
+
+  @first_lip.turned(@notch.eighths)
+}
 
 // Returns whether a point at this offset from the center lies between the lips, or on one of them.
 // The offset can be in any unit.

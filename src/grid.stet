@@ -50,6 +50,13 @@ pub fn Spot.steps_to(self, target: Spot, heading: Heading) -> Int? {
   if steps > 0 and dx == steps * heading.dx and dy == steps * heading.dy { steps } else { none }
 }
 
+test "a heading leads the way that its title says" {
+  heading = each(Heading.all)
+  expect heading.title == heading.name.replace("_", "-")
+  expect heading.dx == heading.title.count("east") - heading.title.count("west")
+  expect heading.dy == heading.title.count("south") - heading.title.count("north")
+}
+
 expect Heading.north.turned(-1) == :north_west and Heading.west.turned(3) == :north_east
 expect Spot { x: 0, y: 0 }.beside(:south) == Spot { x: 0, y: 1 }
 expect Spot { x: 0, y: 0 }.beside(:west) is none and Spot { x: 12, y: 6 }.beside(:south) is none
