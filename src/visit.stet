@@ -1,12 +1,13 @@
 // A player's time in one gallery: what has been played, and which disc is at hand.
 import ./board { Board, Move, Refusal, Spin }
 import ./grid { Side }
+import ./visit_rule
 
 pub type Visit {
   pub readonly board: Board,
   pub readonly move_count: Size = 0,
   // The earlier boards, each with its move count.
-  past: List<(Board, Size)> = [],
+  pub readonly past: List<(Board, Size)> = [],
   // The side of the disc that would be turned or held. It's none only if no disc is in reach.
   pub readonly hand: Side? = none,
   pub readonly is_holding: Bool = false,
@@ -30,12 +31,8 @@ fn Visit.reach(edit self, first: Side) {
 }
 
 pub fn Visit.play(edit self, move: Move) {
-  // A refused move changes nothing, and any other is one that the board allows.
-  claim if @refusal is none {
-    @board == (old @board).after(move)
-  } else {
-    @board == old @board and @move_count == old @move_count and @past == old @past
-  }
+  claim visit_rule.tries(old self, move, self)
+  claim if @refusal is none { @board == (old @board).after(move) }
 
   next = @board.after(move) catch refusal {
     @refusal = refusal
@@ -51,10 +48,18 @@ pub fn Visit.play(edit self, move: Move) {
 
 // Stepping away from a disc that's held hauls it, and stepping aside lets it go.
 pub fn Visit.step(edit self, side: Side) {
+  spec is_backing_away = old @is_holding and old @hand == side.opposite
+  claim visit_rule.tries(old self, if is_backing_away { :haul(side) } else { :walk(side) }, self)
+
   @play(if @is_holding and @hand == side.opposite { :haul(side) } else { :walk(side) })
 }
 
 pub fn Visit.turn(edit self, spin: Spin) {
+  claim match old @hand {
+    some(side) => visit_rule.tries(old self, :turn(side, spin), self)
+    none => visit_rule.refuses(old self, self)
+  }
+
   if @hand is some(side) { @play(:turn(side, spin)) } else { @refusal = :no_disc }
 }
 
