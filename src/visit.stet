@@ -1,6 +1,7 @@
 // A player's time in one gallery: what has been played, and which disc is at hand.
 import ./board { Board, Move, Refusal, Spin }
 import ./grid { Side }
+import ./move_rule
 import ./visit_rule
 
 pub type Visit {
@@ -8,26 +9,39 @@ pub type Visit {
   pub readonly move_count: Size = 0,
   // The earlier boards, each with its move count.
   pub readonly past: List<(Board, Size)> = [],
-  // The side of the disc that would be turned or held. It's none only if no disc is in reach.
+  // The side of the disc that would be turned or held.
   pub readonly hand: Side? = none,
   pub readonly is_holding: Bool = false,
   // Why the last action did nothing.
   pub readonly refusal: Refusal? = none,
 }
+  // The hand is on a disc whenever one is in reach, and nothing else can be held.
+  claim match @hand {
+    some(side) => visit_rule.has_disc(@board, side)
+    none => not @is_holding and every side: Side { not visit_rule.has_disc(@board, side) }
+  }
 
 pub fn Visit.new(take start: Board) -> Visit {
-  var visit = Visit { board: start }
-  visit.reach(:north)
-  visit
+  claim result.board == old start and result.move_count == 0 and result.past.is_empty()
+  claim visit_rule.reaches_from(:north, result) and not result.is_holding and result.refusal is none
+
+  Visit { hand: first_in_reach(start, :north), board: start }
 }
 
 // Returns the index of the disc at hand.
-pub fn Visit.disc_at_hand(self) -> Size? { @board.disc_beside(try @hand) }
+pub fn Visit.disc_at_hand(self) -> Size? {
+  claim (result is none) == (@hand is none)
+  claim if result is some(index) and @hand is some(side) {
+    index < @board.discs.size and move_rule.is_step(@board.player, side, @board.discs[index].at)
+  }
 
-// Puts the hand on the first disc that's in reach, going clockwise from this side.
-fn Visit.reach(edit self, first: Side) {
+  @board.disc_beside(try @hand)
+}
+
+// Returns the side of the first disc that's in reach, going clockwise from this side.
+fn first_in_reach(position: Board, first: Side) -> Side? {
   sides = [first, first.clockwise, first.opposite, first.opposite.clockwise]
-  @hand = sides.first_where(side => @board.disc_beside(side) is not none)
+  sides.first_where(side => position.disc_beside(side) is not none)
 }
 
 pub fn Visit.play(edit self, move: Move) {
@@ -43,7 +57,7 @@ pub fn Visit.play(edit self, move: Move) {
   @move_count += 1
   @refusal = none
   @is_holding = move is :haul(_) or (@is_holding and @hand == move.disc_side())
-  @reach(move.disc_side())
+  @hand = first_in_reach(@board, move.disc_side())
 }
 
 // Stepping away from a disc that's held hauls it, and stepping aside lets it go.
@@ -64,19 +78,31 @@ pub fn Visit.turn(edit self, spin: Spin) {
 }
 
 pub fn Visit.hold_or_let_go(edit self) {
+  claim if old @hand is none {
+    visit_rule.refuses(old self, self)
+  } else {
+    self == Visit { ..old self, is_holding: not old @is_holding, refusal: none }
+  }
+
   @refusal = if @hand is none { :no_disc } else { none }
   @is_holding = @hand is not none and not @is_holding
 }
 
 pub fn Visit.choose_next_disc(edit self) {
+  claim match old @hand {
+    some(side) => visit_rule.switches_from(side, old self, self)
+    none => visit_rule.refuses(old self, self)
+  }
+
   @refusal = if @hand is none { :no_disc } else { none }
   @is_holding = false
-  if @hand is some(side) { @reach(side.clockwise) }
+  if @hand is some(side) { @hand = first_in_reach(@board, side.clockwise) }
 }
 
 pub fn Visit.undo(edit self) {
   if @past.pop() is some(previous) { (@board, @move_count) = previous }
-  @settle()
+  @hand = first_in_reach(@board, @hand else :north)
+  (@is_holding, @refusal) = (false, none)
 }
 
 // This can be undone too, so a slip of the finger loses nothing.
@@ -87,11 +113,6 @@ pub fn Visit.restart(edit self) {
     @move_count = 0
   }
 
-  @settle()
-}
-
-fn Visit.settle(edit self) {
-  @refusal = none
-  @is_holding = false
-  @reach(@hand else :north)
+  @hand = first_in_reach(@board, @hand else :north)
+  (@is_holding, @refusal) = (false, none)
 }

@@ -1,5 +1,6 @@
 // What the controls have to do. visit.stet is proved to follow this, so keep the two apart.
 import ./board { Board, Move }
+import ./grid { Side }
 import ./move_rule
 import ./visit { Visit }
 
@@ -21,6 +22,23 @@ spec fn makes(before: Visit, move: Move, after: Visit) -> Bool {
     and move_rule.leads_to(before.board, move, after.board.discs, after.board.player)
     and after.move_count == before.move_count + 1
     and after.past == before.past + [(before.board, before.move_count)]
+    and reaches_from(side_acted_on(move), after)
+    and after.is_holding == keeps_hold(before, move)
+}
+
+spec fn side_acted_on(move: Move) -> Side {
+  match move {
+    :walk(side) | :turn(side, _) => side
+    :haul(side) => quarters_from(side, 2)
+  }
+}
+
+// Pushing or turning a held disc keeps hold of it, and stepping aside lets go.
+spec fn keeps_hold(before: Visit, move: Move) -> Bool {
+  match move {
+    :haul(_) => true
+    :walk(side) | :turn(side, _) => before.is_holding and before.hand == side
+  }
 }
 
 // A reason is given, and nothing else changes.
@@ -31,8 +49,36 @@ pub spec fn refuses(before: Visit, after: Visit) -> Bool {
     and after.is_holding == before.is_holding
 }
 
-pub spec fn keeps_position(before: Visit, after: Visit) -> Bool {
+spec fn keeps_position(before: Visit, after: Visit) -> Bool {
   after.board == before.board
     and after.move_count == before.move_count
     and after.past == before.past
+}
+
+// The next disc clockwise comes to hand, and isn't held.
+pub spec fn switches_from(side: Side, before: Visit, after: Visit) -> Bool {
+  keeps_position(before, after) and settles(quarters_from(side, 1), after)
+}
+
+spec fn settles(first: Side, after: Visit) -> Bool {
+  reaches_from(first, after) and not after.is_holding and after.refusal is none
+}
+
+// Going clockwise from `first`, no disc comes before the one at hand.
+pub spec fn reaches_from(first: Side, after: Visit) -> Bool {
+  every side: Side {
+    if has_disc(after.board, side) {
+      after.hand is some(hand) and quarters_between(first, hand) <= quarters_between(first, side)
+    }
+  }
+}
+
+pub spec fn has_disc(position: Board, side: Side) -> Bool {
+  any disc in position.discs { move_rule.is_step(position.player, side, disc.at) }
+}
+
+spec fn quarters_between(from: Side, to: Side) -> Int { (Int(to) - Int(from)).floor_mod(4) }
+
+spec fn quarters_from(side: Side, quarters: Int) -> Side {
+  Side.all[(Int(side) + quarters).floor_mod(4)]
 }
