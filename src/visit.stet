@@ -21,6 +21,14 @@ pub type Visit {
     none => not @is_holding and every side: Side { not visit_rule.has_disc(@board, side) }
   }
 
+  // The count is 0 only at the start, and can't exceed the steps that undo can take back.
+  claim @move_count <= @past.size and if @move_count == 0 { @board == visit_rule.start_of(self) }
+  claim every index, (earlier, count) in @past {
+    count <= index and if count == 0 { earlier == visit_rule.start_of(self) }
+  }
+
+  claim every method { visit_rule.start_of(self) == visit_rule.start_of(old self) }
+
 pub fn Visit.new(take start: Board) -> Visit {
   claim result.board == old start and result.move_count == 0 and result.past.is_empty()
   claim visit_rule.reaches_from(:north, result) and not result.is_holding and result.refusal is none
@@ -100,6 +108,8 @@ pub fn Visit.choose_next_disc(edit self) {
 }
 
 pub fn Visit.undo(edit self) {
+  claim visit_rule.undoes(old self, self)
+
   if @past.pop() is some(previous) { (@board, @move_count) = previous }
   @hand = first_in_reach(@board, @hand else :north)
   (@is_holding, @refusal) = (false, none)
@@ -107,6 +117,8 @@ pub fn Visit.undo(edit self) {
 
 // This can be undone too, so a slip of the finger loses nothing.
 pub fn Visit.restart(edit self) {
+  claim visit_rule.restarts(old self, self)
+
   if @move_count > 0 {
     (start, _) = @past[0]
     @past.push((replace(edit @board, start), @move_count))

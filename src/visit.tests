@@ -76,6 +76,19 @@ test "a restart can be undone" {
   expect visit.board.player.x == 2 and visit.move_count == 2
 }
 
+test "undo and restart let go of a held disc, and clear a refusal" {
+  var visit = Visit.new(parse_map("V0 @@ .. ## []"))
+  visit.hold_or_let_go()
+  visit.step(:east)
+  visit.step(:east)
+  expect visit.is_holding and visit.refusal == :blocked
+
+  if each(true, false) { visit.undo() } else { visit.restart() }
+  expect not visit.is_holding and visit.refusal is none and visit.hand == :west
+  visit.step(:east)
+  expect visit.board == parse_map("V0 .. @@ ## []")
+}
+
 type Action = step(Side) | turn(Spin) | hold | choose | undo | restart
 
 test "the hand is on a disc whenever one is in reach" (actions: List<Action>) {

@@ -21,7 +21,7 @@ spec fn makes(before: Visit, move: Move, after: Visit) -> Bool {
     and after.board.ground == before.board.ground
     and move_rule.leads_to(before.board, move, after.board.discs, after.board.player)
     and after.move_count == before.move_count + 1
-    and after.past == before.past + [(before.board, before.move_count)]
+    and remembers(before, after)
     and reaches_from(side_acted_on(move), after)
     and after.is_holding == keeps_hold(before, move)
 }
@@ -58,6 +58,42 @@ spec fn keeps_position(before: Visit, after: Visit) -> Bool {
 // The next disc clockwise comes to hand, and isn't held.
 pub spec fn switches_from(side: Side, before: Visit, after: Visit) -> Bool {
   keeps_position(before, after) and settles(quarters_from(side, 1), after)
+}
+
+// The position before the last move or restart comes back, if there's been one.
+pub spec fn undoes(before: Visit, after: Visit) -> Bool {
+  settles(before.hand else :north, after)
+    and if before.past.is_empty() {
+      keeps_position(before, after)
+    } else {
+      before.past == after.past + [(after.board, after.move_count)]
+    }
+}
+
+// The position is remembered as it is for a move, unless nothing has been played.
+pub spec fn restarts(before: Visit, after: Visit) -> Bool {
+  settles(before.hand else :north, after)
+    and after.board == start_of(before)
+    and after.move_count == 0
+    and if before.move_count == 0 {
+      keeps_position(before, after)
+    } else {
+      remembers(before, after)
+    }
+}
+
+pub spec fn start_of(visit: Visit) -> Board {
+  if visit.past.first() is some((first, _)) { first } else { visit.board }
+}
+
+spec fn remembers(before: Visit, after: Visit) -> Bool {
+  after.past == before.past + [(before.board, before.move_count)]
+}
+
+// Whatever was remembered, one undo brings back the board, the count and the history.
+pub proof fn undo_takes_back_a_move_or_a_restart(before: Visit, changed: Visit, undone: Visit) {
+  require remembers(before, changed), undoes(changed, undone)
+  claim keeps_position(before, undone)
 }
 
 spec fn settles(first: Side, after: Visit) -> Bool {
