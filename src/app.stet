@@ -15,8 +15,20 @@ pub type App {
   pub readonly current: GalleryIndex = 0,
   pub screen: Screen = :playing,
 }
+  claim @progress.size == galleries.all.size
+
+  // A crossing is never forgotten, and a best never gets worse.
+  claim every method {
+    every index, earlier in old @progress {
+      if earlier.best is some(was) { @progress[index].best is some(best) and best <= was }
+    }
+  }
 
 pub fn App.new() -> App {
+  claim every index, progress in result.progress {
+    progress.best is none and progress.visit == Visit.new(galleries.all[index].start)
+  }
+
   App { progress: galleries.all.map(gallery => Progress { visit: Visit.new(gallery.start) }) }
 }
 
@@ -25,19 +37,53 @@ pub fn App.gallery(self) -> read Gallery { galleries.all[@current] }
 pub fn App.visit(self) -> read Visit { @progress[@current].visit }
 
 // Each gallery is found as it was left.
-pub fn App.open(edit self, index: GalleryIndex) { (@current, @screen) = (index, :playing) }
+pub fn App.open(edit self, index: GalleryIndex) {
+  claim @current == index and @screen is :playing and @progress == old @progress
+
+  (@current, @screen) = (index, :playing)
+}
 
 // Changes the open gallery, and records it if the player is then at the door.
 pub fn App.act(edit self, action: fn(edit Visit)) {
+  claim @current == old @current and @screen == old @screen
+  claim every index, earlier in old @progress {
+    if index != @current { @progress[index] == earlier }
+  }
+
+  claim @progress[@current].best == best_after(@visit(), (old @progress)[@current].best)
+
   edit progress = @progress[@current]
   action(edit progress.visit)
   moves = progress.visit.move_count
   if progress.visit.board.is_solved() { progress.best = min(progress.best else moves, moves) }
 }
 
+spec fn best_after(played: Visit, earlier: Size?) -> Size? {
+  if played.board.player != played.board.ground.door { return earlier }
+  if earlier is some(best) and best < played.move_count { best } else { played.move_count }
+}
+
+// Counts forward from the open gallery, which itself comes last.
+spec fn App.distance_to(self, index: Int) -> Int {
+  if index > @current { index - @current } else { index - @current + @progress.size }
+}
+
+spec fn App.is_next_to_cross(self, index: GalleryIndex) -> Bool {
+  @progress[index].best is none and every other, progress in @progress {
+    if progress.best is none { @distance_to(index) <= @distance_to(other) }
+  }
+}
+
 // Returns the next gallery that hasn't been crossed, going round to the first after the last.
 pub fn App.next_uncrossed(self) -> GalleryIndex? {
+  claim (result is none) == @progress.all(progress => progress.best is not none)
+  claim if result is some(next) { @is_next_to_cross(next) }
+
   for offset in 1..=@progress.size {
+    invariant every other, progress in @progress {
+      if @distance_to(other) < offset { progress.best is not none }
+    }
+
     index = (@current + offset) % @progress.size
     if @progress[index].best is none { return index }
   }
@@ -47,5 +93,12 @@ pub fn App.next_uncrossed(self) -> GalleryIndex? {
 
 // Opens the next gallery to cross, or the list once they've all been crossed.
 pub fn App.go_on(edit self) {
+  claim @progress == old @progress
+  claim if @progress.any(progress => progress.best is none) {
+    @screen is :playing and (old self).is_next_to_cross(@current)
+  } else {
+    @screen == :choosing(@current) and @current == old @current
+  }
+
   if @next_uncrossed() is some(next) { @open(next) } else { @screen = :choosing(@current) }
 }

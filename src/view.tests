@@ -93,6 +93,26 @@ test "the whole game can be finished from the keyboard, and then Enter shows the
   expect player.press("").count("crossed in") == galleries.all.size
 }
 
+// Chooses a gallery from the list, and makes the moves of its solution.
+fn Player.cross(edit self, index: GalleryIndex) {
+  _ = @press("g" + "k".repeat(galleries.all.size) + "j".repeat(index) + "\r")
+  for move in galleries.all[index].solution { @make(move) }
+}
+
+test "Enter goes round to an earlier gallery, and passes over those that are crossed" {
+  var player = Player.new()
+  player.cross(11)
+  expect not player.press("").contains("That's every gallery")
+  expect player.press("\r").contains("Three Notches")
+
+  player.cross(1)
+  expect player.press("\r").contains("The Long Haul")
+
+  player.cross(0)
+  expect player.press("\r").contains("The Long Haul")
+  expect player.press("g" + "j".repeat(11) + "\r\r").contains("The Long Haul")
+}
+
 test "the best crossing is kept" {
   var player = Player.new()
   _ = player.press("kj{first_solution}r{first_solution}rkjkj{first_solution}")
