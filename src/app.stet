@@ -1,4 +1,6 @@
 // The whole game's state: which gallery is open, and how far the player has got in each.
+must not panic
+
 import ./galleries { Gallery }
 import ./replay { Replay }
 import ./visit { Visit }
@@ -45,6 +47,7 @@ pub fn App.open(edit self, index: GalleryIndex) {
 
 // Changes the open gallery, and records it if the player is then at the door.
 pub fn App.act(edit self, action: fn(edit Visit)) {
+  claim terminates
   claim @current == old @current and @screen == old @screen
   claim every index, earlier in old @progress {
     if index != @current { @progress[index] == earlier }

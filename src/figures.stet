@@ -38,6 +38,8 @@ const door_stencil: Stencil = [
 
 // x and y are measured from the middle of the tile, whose sides are `radius` away.
 fn Figure.has_ink(self, x: Int, y: Int, radius: Int) -> Bool {
+  require 0 < radius <= 8 * max_scale, -radius < x < radius, -radius < y < radius
+
   stencil = match self {
     :disc(disc) => return x * x + y * y <= radius * radius and not disc.opens_toward(x, y)
     :pillar => pillar_stencil
@@ -72,6 +74,8 @@ const blocks: List<Block> = [
 
 // Returns the character that looks most like this cell of the figure's tile.
 pub fn Figure.glyph(self, column: Int, row: Int, scale: Scale) -> Char {
+  require 0 <= column < 2 * scale, 0 <= row < scale
+
   samples = 8 * scale
   var ink: u32 = 0
   for down in row * 8..(row + 1) * 8 {
@@ -81,6 +85,6 @@ pub fn Figure.glyph(self, column: Int, row: Int, scale: Scale) -> Char {
     }
   }
 
-  closest = blocks.min_by(block => (block.ink ^ ink).count_ones()) else panic("there are blocks")
+  closest = blocks.min_by(block => (block.ink ^ ink).count_ones()) else never
   closest.glyph
 }

@@ -18,9 +18,11 @@ pub fn Disc.second_lip(self) -> Heading {
   @first_lip.turned(@notch.eighths)
 }
 
+// A distance within a gallery, in any unit. The picture's are the finest, at up to 32 to a tile.
+pub type Offset = Int where -32 * grid.columns <= it <= 32 * grid.columns
+
 // Returns whether a point at this offset from the center lies between the lips, or on one of them.
-// The offset can be in any unit.
-pub fn Disc.opens_toward(self, dx: Int, dy: Int) -> Bool {
+pub fn Disc.opens_toward(self, dx: Offset, dy: Offset) -> Bool {
   second_lip = @second_lip()
   @first_lip.dx * dy >= @first_lip.dy * dx and second_lip.dx * dy <= second_lip.dy * dx
 }

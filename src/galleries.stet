@@ -5,19 +5,23 @@ import ./notation
 // `lesson` is shown below the islands, on one line.
 pub data Gallery { title: Text, lesson: Text, start: Board, solution: List<Move> }
 
-// This runs as the program is built, so a mistake in a map stops the build.
-fn gallery(title: Str, lesson: Str, map: Str, solution: Str) -> Gallery {
+// Returns none if the map or the solution has a mistake.
+fn gallery(title: Str, lesson: Str, map: Str, solution: Str) -> Gallery? {
   Gallery {
     title,
     lesson,
     start: notation.parse_map(map),
     solution: notation.parse_moves(solution),
   } catch _ {
-    panic("a gallery's map or solution has a mistake")
+    none
   }
 }
 
-pub const all: List<Gallery> = [
+// This runs as the program is built, so a mistake stops the build.
+pub const all: List<Gallery> =
+  written.map(parsed => parsed else panic("a gallery's map or solution has a mistake"))
+
+const written: List<Gallery?> = [
   gallery(
     "Three Notches",
     "Two notches agree. Stand beside the third, turn it, and cross to the door.",

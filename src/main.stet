@@ -1,4 +1,9 @@
 // Floors That Aren't There: a puzzle game for the terminal.
+//
+// term_ui isn't proved never to panic. app.stet and picture.stet don't use it, so they have the
+// stricter `must not panic`, which covers all that they import.
+must only panic explicitly
+
 import cli
 import io
 import screen_io { ScreenIo }

@@ -1,8 +1,10 @@
 // Paints a visit: water, islands and figures. A floor gets no outline. It only hides the waves and
 // looks a little lighter, as an illusory shape does.
+must not panic
+
 import extra/tui { Color, Frame, Style }
 import ./figures { Figure, Scale }
-import ./floors { Floor }
+import ./floors { Floor, Offset }
 import ./grid { Spot }
 import ./visit { Visit }
 
@@ -24,6 +26,9 @@ table background(is_land: Bool, is_floor: Bool) -> Color {
   true  | true  => :rgb(80, 92, 86)
 }
 
+// A column or a row that counts from the gallery's north-west corner, and may be outside it.
+type Place = Int where -Size.largest() <= it <= 2 * Size.largest()
+
 // What's worked out once for a whole picture.
 type Scene { visit: read Visit, floors: List<Floor>, scale: Scale }
 
@@ -34,6 +39,8 @@ pub fn scale_for(columns: Size, rows: Size) -> Scale? {
 
 // Fills the frame, with the gallery in the middle and open water around it.
 pub fn paint(edit frame: Frame, visit: Visit, scale: Scale) {
+  claim terminates
+
   discs = visit.board.discs
   standing = discs.filter_map(disc => floors.floor_from(disc, discs, visit.board.ground.pillars))
   scene = Scene { visit, floors: standing, scale }
@@ -47,8 +54,7 @@ pub fn paint(edit frame: Frame, visit: Visit, scale: Scale) {
   }
 }
 
-// The column and row count from the gallery's north-west corner, and may be outside it.
-fn Scene.cell(self, column: Int, row: Int) -> (Char, Style) {
+fn Scene.cell(self, column: Place, row: Place) -> (Char, Style) {
   open_water = (wave_glyph(column, row), Style { color: wave, background: water })
   x = grid.Column.of(column.floor_div(2 * @scale)) else return open_water
   y = grid.Row.of(row.floor_div(@scale)) else return open_water
@@ -82,12 +88,14 @@ fn Scene.cell(self, column: Int, row: Int) -> (Char, Style) {
   if is_land or is_floor { (' ', Style { background: ground }) } else { open_water }
 }
 
-fn wave_glyph(column: Int, row: Int) -> Char {
+fn wave_glyph(column: Place, row: Place) -> Char {
   if (column + 2 * row).floor_mod(4) < 2 { '~' } else { ' ' }
 }
 
 // Returns how far the middle of a cell is from the middle of a tile, in half columns.
-fn Scene.offset(self, column: Int, row: Int, spot: Spot) -> (Int, Int) {
+fn Scene.offset(self, column: Place, row: Place, spot: Spot) -> (Offset, Offset) {
+  require 0 <= column < 2 * @scale * grid.columns, 0 <= row < @scale * grid.rows
+
   (2 * column + 1 - (4 * spot.x + 2) * @scale, 4 * row + 2 - (4 * spot.y + 2) * @scale)
 }
 
