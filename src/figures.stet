@@ -75,6 +75,7 @@ const blocks: List<Block> = [
 // Returns the character that looks most like this cell of the figure's tile.
 pub fn Figure.glyph(self, column: Int, row: Int, scale: Scale) -> Char {
   require 0 <= column < 2 * scale, 0 <= row < scale
+  claim result is ' ' | '▀'..='▟'  // These are Unicode's block elements.
 
   samples = 8 * scale
   var ink: u32 = 0

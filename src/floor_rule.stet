@@ -44,6 +44,12 @@ pub spec fn is_edge(a: Disc, b: Disc, discs: [Disc], pillars: [Spot]) -> Bool {
     and (every pillar in pillars { not interrupts(pillar, a.at, b.at) })
 }
 
+pub spec fn sees(from: Spot, lip: Heading, to: Spot, discs: [Disc], pillars: [Spot]) -> Bool {
+  points_at(from, lip, to)
+    and (every disc in discs { not interrupts(disc.at, from, to) })
+    and (every pillar in pillars { not interrupts(pillar, from, to) })
+}
+
 pub spec fn is_floor(floor: Floor, discs: [Disc], pillars: [Spot]) -> Bool {
   match floor {
     :triangle(a, b, c) => discs.has(a)

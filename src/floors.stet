@@ -37,7 +37,7 @@ pub fn Floor.all_corners(self, test: fn(Disc) -> Bool) -> Bool {
   }
 }
 
-spec fn Floor.first_corner(self) -> Disc {
+pub spec fn Floor.first_corner(self) -> Disc {
   match self {
     :triangle(a, _, _) | :rectangle(a, _, _, _) => a
   }
@@ -54,6 +54,8 @@ fn is_nearer(spot: Spot, from: Spot, heading: Heading, length: Int) -> Bool {
 
 // Returns whether `to` lies along the heading, with no disc or pillar before it.
 pub fn is_in_sight(from: Spot, heading: Heading, to: Spot, discs: [Disc], pillars: [Spot]) -> Bool {
+  claim result == floor_rule.sees(from, heading, to, discs, pillars)
+
   length = from.steps_to(to, heading) else return false
   not discs.any(disc => is_nearer(disc.at, from, heading, length))
     and not pillars.any(pillar => is_nearer(pillar, from, heading, length))
@@ -116,7 +118,7 @@ pub fn is_floored(spot: Spot, discs: [Disc], pillars: [Spot]) -> Bool {
   discs.any(disc => floor_from(disc, discs, pillars) is some(floor) and floor.covers(spot))
 }
 
-proof fn covers_its_inside(floor: Floor, spot: Spot, discs: [Disc], pillars: [Spot]) {
+pub proof fn covers_its_inside(floor: Floor, spot: Spot, discs: [Disc], pillars: [Spot]) {
   claim if floor_rule.is_floor(floor, discs, pillars) {
     floor.covers(spot) == floor_rule.is_inside(spot, floor)
   }

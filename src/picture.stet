@@ -4,8 +4,10 @@ must not panic
 
 import extra/tui { Color, Frame, Style }
 import ./figures { Figure, Scale }
+import ./floor_rule
 import ./floors { Floor, Offset }
 import ./grid { Spot }
+import ./picture_rule
 import ./visit { Visit }
 
 pub const water: Color = :rgb(10, 22, 48)
@@ -31,6 +33,18 @@ type Place = Int where -Size.largest() <= it <= 2 * Size.largest()
 
 // What's worked out once for a whole picture.
 type Scene { visit: read Visit, floors: List<Floor>, scale: Scale }
+  // The floors that are drawn are the floors that bear weight.
+  claim every floor: Floor {
+    @floors.has(floor) == picture_rule.stands(floor, @visit.board)
+  }
+
+fn Scene.new(visit: Visit, scale: Scale) -> Scene {
+  claim result.visit == visit and result.scale == scale
+
+  discs = visit.board.discs
+  standing = discs.filter_map(disc => floors.floor_from(disc, discs, visit.board.ground.pillars))
+  Scene { visit, floors: standing, scale }
+}
 
 // Returns the largest scale at which a gallery fits, or none if there's too little room.
 pub fn scale_for(columns: Size, rows: Size) -> Scale? {
@@ -41,9 +55,7 @@ pub fn scale_for(columns: Size, rows: Size) -> Scale? {
 pub fn paint(edit frame: Frame, visit: Visit, scale: Scale) {
   claim terminates
 
-  discs = visit.board.discs
-  standing = discs.filter_map(disc => floors.floor_from(disc, discs, visit.board.ground.pillars))
-  scene = Scene { visit, floors: standing, scale }
+  scene = Scene.new(visit, scale)
   left = (frame.columns - 2 * scale * grid.columns) / 2
   top = (frame.rows - scale * grid.rows) / 2
   for row in 0..frame.rows {
@@ -55,6 +67,20 @@ pub fn paint(edit frame: Frame, visit: Visit, scale: Scale) {
 }
 
 fn Scene.cell(self, column: Place, row: Place) -> (Char, Style) {
+  // A dot never lures the player into open water.
+  claim if result.0 == '·' {
+    any spot: Spot {
+      picture_rule.is_middle(column, row, spot, @scale) and picture_rule.bears(spot, @visit.board)
+    }
+  }
+
+  claim every spot: Spot {
+    if picture_rule.is_middle(column, row, spot, @scale)
+        and picture_rule.is_bare(spot, @visit.board) {
+      picture_rule.is_marked_by(result.0, spot, @visit)
+    }
+  }
+
   open_water = (wave_glyph(column, row), Style { color: wave, background: water })
   x = grid.Column.of(column.floor_div(2 * @scale)) else return open_water
   y = grid.Row.of(row.floor_div(@scale)) else return open_water
@@ -80,12 +106,26 @@ fn Scene.cell(self, column: Place, row: Place) -> (Char, Style) {
     }
 
     if @is_aimed_at(spot) { return ('•', Style { color: gold, background: ground }) }
-    if is_land or @floors.any(floor => floor.covers(spot)) {
-      return ('·', Style { color: mist, background: ground })
-    }
+    if is_land or @is_floored(spot) { return ('·', Style { color: mist, background: ground }) }
   }
 
   if is_land or is_floor { (' ', Style { background: ground }) } else { open_water }
+}
+
+fn Scene.is_floored(self, spot: Spot) -> Bool {
+  spec discs = @visit.board.discs
+  spec pillars = @visit.board.ground.pillars
+  claim result == floor_rule.is_on_a_floor(spot, discs, pillars)
+
+  prove every floor: Floor {
+    if floor_rule.is_floor(floor, discs, pillars) {
+      floor.covers(spot) == floor_rule.is_inside(spot, floor)
+    }
+  } by {
+    floors.covers_its_inside(floor, spot, discs, pillars)
+  }
+
+  @floors.any(floor => floor.covers(spot))
 }
 
 fn wave_glyph(column: Place, row: Place) -> Char {
@@ -126,6 +166,8 @@ fn Scene.is_at_risk(self, spot: Spot) -> Bool {
 // Returns whether the disc at hand points at this tile. Once it's a corner it needs no aiming, and
 // marks along its lips would outline the floor.
 fn Scene.is_aimed_at(self, spot: Spot) -> Bool {
+  claim result == picture_rule.is_aimed_at(spot, @visit)
+
   discs = @visit.board.discs
   pillars = @visit.board.ground.pillars
   disc = discs[@visit.disc_at_hand() else return false]
