@@ -17,11 +17,11 @@ pub const mist: Color = :rgb(180, 182, 186)
 pub const coral: Color = :rgb(255, 120, 110)
 pub const mint: Color = :rgb(120, 240, 170)
 const wave: Color = :rgb(30, 115, 135)
-const amber: Color = :rgb(255, 145, 40)
+pub const amber: Color = :rgb(255, 145, 40)
 const stone: Color = :rgb(165, 130, 150)
 const sky: Color = :rgb(110, 215, 255)
 
-table background(is_land: Bool, is_floor: Bool) -> Color {
+pub table background(is_land: Bool, is_floor: Bool) -> Color {
   false | false => water
   false | true  => :rgb(28, 42, 72)
   true  | false => :rgb(62, 74, 66)
@@ -81,6 +81,21 @@ fn Scene.cell(self, column: Place, row: Place) -> (Char, Style) {
     }
   }
 
+  // A floor is lighter and hides the waves, right up to its edges and no further.
+  claim every spot: Spot {
+    if picture_rule.is_in_tile(column, row, spot, @scale) {
+      picture_rule.is_shaded_rightly(result, spot, column, row, @scale, @visit.board)
+    }
+  }
+
+  // Each disc is drawn on its own tile, and only the one at hand is gold.
+  claim every disc in @visit.board.discs {
+    if picture_rule.is_in_tile(column, row, disc.at, @scale) {
+      result.0 == Figure.disc(disc).glyph(column % (2 * @scale), row % @scale, @scale)
+        and result.1.color == picture_rule.color_of(disc, @visit)
+    }
+  }
+
   open_water = (wave_glyph(column, row), Style { color: wave, background: water })
   x = grid.Column.of(column.floor_div(2 * @scale)) else return open_water
   y = grid.Row.of(row.floor_div(@scale)) else return open_water
@@ -88,11 +103,7 @@ fn Scene.cell(self, column: Place, row: Place) -> (Char, Style) {
   (across, down) = (column % (2 * @scale), row % @scale)
 
   is_land = @visit.board.ground.land.has(spot)
-  is_floor = @floors.any(floor => floor.all_corners(corner => {
-    (dx, dy) = @offset(column, row, corner.at)
-    corner.opens_toward(dx, dy)
-  }))
-
+  is_floor = @floors.any(floor => @is_over(floor, column, row))
   ground = background(is_land, is_floor)
 
   if @figure_at(spot) is some((figure, color)) {
@@ -130,6 +141,33 @@ fn Scene.is_floored(self, spot: Spot) -> Bool {
 
 fn wave_glyph(column: Place, row: Place) -> Char {
   if (column + 2 * row).floor_mod(4) < 2 { '~' } else { ' ' }
+}
+
+// A slanting edge cuts through tiles, so this asks about one cell.
+fn Scene.is_over(self, floor: Floor, column: Place, row: Place) -> Bool {
+  require 0 <= column < 2 * @scale * grid.columns, 0 <= row < @scale * grid.rows
+  claim if picture_rule.stands(floor, @visit.board) {
+    result == picture_rule.is_inside(column, row, @scale, floor)
+  } by {
+    match floor {
+      :triangle(a, b, c) => {
+        picture_rule.lips_follow_edge(a, b, column, row, @scale)
+        picture_rule.lips_follow_edge(b, c, column, row, @scale)
+        picture_rule.lips_follow_edge(c, a, column, row, @scale)
+      }
+      :rectangle(a, b, c, d) => {
+        picture_rule.lips_follow_edge(a, b, column, row, @scale)
+        picture_rule.lips_follow_edge(b, c, column, row, @scale)
+        picture_rule.lips_follow_edge(c, d, column, row, @scale)
+        picture_rule.lips_follow_edge(d, a, column, row, @scale)
+      }
+    }
+  }
+
+  floor.all_corners(corner => {
+    (dx, dy) = @offset(column, row, corner.at)
+    corner.opens_toward(dx, dy)
+  })
 }
 
 // Returns how far the middle of a cell is from the middle of a tile, in half columns.
