@@ -8,10 +8,27 @@ fn Player.new(size: (Int, Int) = (80, 24)) -> Player {
   Player { app: App.new(), session: ui.Session.new(size) }
 }
 
+fn Player.look(edit self) -> tui.Frame {
+  @session.render((edit provider) => with ui.View = edit provider { show(edit @app) })
+}
+
 // Types the keys, and returns the text on the screen.
 fn Player.press(edit self, keys: Str) -> Text {
   @session.send_keys(keys, uses_alt: false)
-  @session.render((edit provider) => with ui.View = edit provider { show(edit @app) }).text()
+  @look().text()
+}
+
+// Returns whether this visit's picture is below the title line of an 80 by 24 screen.
+fn Player.sees(edit self, shown: Visit) -> Bool {
+  var session = ui.Session.new((80, 21))
+  expected = session.render((edit provider) => with ui.View = edit provider {
+    // Blank cells have no color of their own, so they inherit the screen's.
+    ui.column(height: :fill, style: ink(picture.mist), () => {
+      ui.canvas((edit frame) => picture.paint(edit frame, shown, 3))
+    })
+  })
+
+  @look().runs()[1..22] == expected.runs()
 }
 
 fn screen_after(keys: Str) -> Text {
@@ -43,6 +60,7 @@ test "the disc at hand is described, and can be turned both ways and hauled" {
 test "a refusal is explained" {
   expect screen_after("h").contains("That would leave you with no floor.")
   expect screen_after("jll").contains("That would leave a disc with no floor.")
+  expect screen_after("gjjj\rh").contains("Something is in the way.")
   expect screen_after("x").contains("Stand beside a disc first.")
 }
 
@@ -77,6 +95,92 @@ fn Player.make(edit self, move: Move) {
     :turn(_, :clockwise) => "x"
     :turn(_, :counterclockwise) => "z"
   })
+}
+
+table Control | key: Str {
+  north       | "k"
+  east        | "l"
+  south       | "j"
+  west        | "h"
+  turn_left   | "z"
+  turn_right  | "x"
+  hold        | " "
+  switch      | "\t"
+  undo        | "u"
+  restart     | "r"
+}
+
+fn Control.apply(self, edit played: Visit) {
+  if played.board.is_solved() and self is not :undo | :restart { return }
+  match self {
+    :north => played.step(:north)
+    :east => played.step(:east)
+    :south => played.step(:south)
+    :west => played.step(:west)
+    :turn_left => played.turn(:counterclockwise)
+    :turn_right => played.turn(:clockwise)
+    :hold => played.hold_or_let_go()
+    :switch => played.choose_next_disc()
+    :undo => played.undo()
+    :restart => played.restart()
+  }
+}
+
+// Opens a gallery, and plays some or all of its solution.
+fn Player.part_way(index: GalleryIndex, progress: u8) -> Player {
+  var player = Player.new()
+  player.app.open(index)
+  solution = galleries.all[index].solution
+  for move in solution.first_items(Int(progress) % (solution.size + 1)) {
+    player.app.act((edit played) => played.play(move))
+  }
+
+  player
+}
+
+type Controls = List<Control> where it.size <= 12
+
+test "each key does its one thing, and the screen shows the result" (
+  index: GalleryIndex,
+  progress: u8,
+  controls: Controls,
+) {
+  set_time_limit(120s)
+  var player = Player.part_way(index, progress)
+  var model = copy player.app.visit()
+  for control in controls {
+    control.apply(edit model)
+    _ = player.press(control.key)
+    expect player.app.visit() == model
+  }
+
+  expect player.sees(model)
+}
+
+type Moves = List<Move> where it.size <= 8
+
+test "the keys can make any move that the board allows" (
+  index: GalleryIndex,
+  progress: u8,
+  moves: Moves,
+) {
+  set_time_limit(120s)
+  var player = Player.part_way(index, progress)
+  for move in moves {
+    if player.app.visit().board.is_solved() { return }
+    next = player.app.visit().board.after(move) catch _ { continue }
+    player.make(move)
+    expect player.app.visit().board == next
+  }
+}
+
+test "a long game is played, counted and undone like a short one" {
+  set_time_limit(120s)
+  var player = Player.new((52, 17))
+  start = player.press("")
+  expect player.press("kj".repeat(150) + first_solution).contains("Crossed in 315 moves.")
+  expect player.press("ru").contains("Crossed in 315 moves.")
+  expect player.press("u".repeat(315)) == start
 }
 
 test "the whole game can be finished from the keyboard, and then Enter shows the results" {
@@ -148,6 +252,7 @@ test "every replay reaches the door, and leaves the player's own game alone" {
   before = player.press("kl")
   _ = player.press("s" + "l".repeat(player.app.gallery().solution.size + 1))
   expect player.app.screen is :watching(shown) and shown.visit.board.is_solved()
+  expect player.app.screen is :watching(ended) and player.sees(copy ended.visit)
   expect player.press("s") == before and player.app.progress.all(progress => progress.best is none)
 }
 
@@ -177,8 +282,9 @@ test "q quits from every screen" {
 }
 
 test "a window that's too small says so" {
-  var player = Player.new((51, 17))
-  expect player.press("").contains("Please enlarge the window.")
+  size = each((51, 17), (52, 16), (52, 17))
+  var player = Player.new(size)
+  expect player.press("").contains("Please enlarge the window.") == (size != (52, 17))
 }
 
 test "a screen of any size can be drawn" (columns: u8, rows: u8) {

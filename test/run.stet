@@ -1,4 +1,4 @@
-// Plays the first gallery in the built program, PROGRAM, on a terminal of its own.
+// Plays the first gallery and a long game in the built program, PROGRAM, on a terminal of its own.
 import exec
 import net
 import settings
@@ -31,6 +31,13 @@ fn main() {
   wait_for(terminal, edit screen, "Crossed in 15 moves")
   terminal.add("\r".bytes)
   wait_for(terminal, edit screen, "Four Corners")
+
+  // The keys of a long game are sent in rounds, to fit the terminal's buffer.
+  for round in 1..=20 {
+    terminal.add("lh".repeat(50).bytes)
+    wait_for(terminal, edit screen, " {(100 * round).with_commas()} moves")
+  }
+
   terminal.add("q".bytes)
 
   // Read to the end, since it can't end while the terminal's buffer is full.
