@@ -25,3 +25,28 @@ test "at every scale, no two notches or other figures look alike" {
 
   expect Set.of(figures.map(figure => drawing(figure, scale))).size == figures.size
 }
+
+// Returns the way from the middle of a tile to where ink is missing, which is away from its bulk.
+fn way_to_gap(figure: Figure, scale: Scale) -> (Int, Int) {
+  var east = 0, south = 0
+  for row, line in drawing(figure, scale) {
+    for column, glyph in line.char_list() {
+      block = blocks.first_where(block => block.glyph == glyph) else panic("it's drawn in blocks")
+      for sample in 0..32 {
+        if ((block.ink >> (31 - sample)) & 1) == 1 {
+          east -= 2 * (4 * column + sample % 4) + 1 - 8 * scale
+          south -= 2 * (8 * row + sample / 4) + 1 - 8 * scale
+        }
+      }
+    }
+  }
+
+  (east, south)
+}
+
+test "at every scale, a disc's gap is drawn between its lips" {
+  drawn = Disc { at: Spot { x: 0, y: 0 }, notch: each(Notch.all), first_lip: each(Heading.all) }
+  (east, south) = way_to_gap(:disc(drawn), each(2..=8))
+  (first, second) = (drawn.first_lip, drawn.second_lip())
+  expect first.dx * south > first.dy * east and second.dx * south < second.dy * east
+}

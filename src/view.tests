@@ -221,6 +221,8 @@ test "the best crossing is kept" {
   var player = Player.new()
   _ = player.press("kj{first_solution}r{first_solution}rkjkj{first_solution}")
   expect player.app.progress[0].best == 15
+  expect player.press("").contains("Crossed in 19 moves.")
+  expect player.press("g").contains("crossed in 15 moves")
 }
 
 test "any gallery can be chosen, and each is found as it was left" {
@@ -263,6 +265,26 @@ test "a replay runs by itself, and can be paused and stepped" {
   expect player.wait(2).contains("move 3 of 15")
   expect player.press("hhhhll ").contains("move 2 of 15")
   expect player.wait(20).contains("That's one way across.")
+}
+
+test "the arrows step through a replay, and a step either way pauses it" {
+  var player = Player.new()
+  _ = player.press("s")
+  _ = player.wait(3)
+  (keys, count) = each(("l", 4), ("\x1b[C", 4), ("h", 2), ("\x1b[D", 2))
+  _ = player.press(keys)
+  expect player.wait(2).contains("move {count} of 15")
+}
+
+test "Esc opens the list from the game, and goes back to the game from every other screen" {
+  var player = Player.new()
+  game = player.press("kl")
+  player.session.send_event(:key(:escape, :plain))
+  expect player.press("") == screen_after("klg")
+
+  _ = player.press(each("j", "g?", "gsl"))
+  player.session.send_event(:key(:escape, :plain))
+  expect player.press("") == game
 }
 
 test "no keys break the screen" (choices: List<u8>) {
