@@ -96,7 +96,19 @@ pub fn floor_from(first: Disc, discs: [Disc], pillars: [Spot]) -> Floor? {
 
   second = try next_corner(first, discs, pillars)
   third = try next_corner(second, discs, pillars)
-  if has_edge(third, first, discs, pillars) { return :triangle(first, second, third) }
+  if has_edge(third, first, discs, pillars) {
+    // Only one edge leaves a disc, so these corners aren't part of a rectangle too.
+    prove if floor_rule.are_apart(discs) and discs.has(first) {
+      every to in discs {
+        if floor_rule.is_edge(third, to, discs, pillars) { to == first }
+      }
+    } by {
+      prove next_corner(third, discs, pillars) == first
+    }
+
+    prove not floor_rule.is_edge(first, first, discs, pillars)
+    return :triangle(first, second, third)
+  }
 
   fourth = try next_corner(third, discs, pillars)
   if has_edge(fourth, first, discs, pillars) { return :rectangle(first, second, third, fourth) }
