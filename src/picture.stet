@@ -102,8 +102,14 @@ fn Scene.cell(self, column: Place, row: Place) -> (Char, Style) {
   spot = Spot { x, y }
   (across, down) = (column % (2 * @scale), row % @scale)
 
+  // Tiles don't overlap, so the claims above are all about this one.
+  prove every other: Spot {
+    picture_rule.is_in_tile(column, row, other, @scale) == (other == spot)
+  }
+
   is_land = @visit.board.ground.land.has(spot)
   is_floor = @floors.any(floor => @is_over(floor, column, row))
+  prove is_floor == picture_rule.is_on_a_floor(column, row, @scale, @visit.board)
   ground = background(is_land, is_floor)
 
   if @figure_at(spot) is some((figure, color)) {

@@ -75,12 +75,15 @@ pub spec fn is_shaded_rightly(
   position: Board,
 ) -> Bool {
   is_land = position.ground.land.has(spot)
-  is_floor = any floor: Floor {
-    stands(floor, position) and is_inside(column, row, scale, floor)
-  }
-
+  is_floor = is_on_a_floor(column, row, scale, position)
   cell.1.background == picture.background(is_land, is_floor)
     and if is_land or is_floor { cell.0 != '~' }
+}
+
+pub spec fn is_on_a_floor(column: Int, row: Int, scale: Int, position: Board) -> Bool {
+  any floor: Floor {
+    stands(floor, position) and is_inside(column, row, scale, floor)
+  }
 }
 
 // The middle of the cell is on the inner side of every edge, or on the edge itself.
