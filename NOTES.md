@@ -16,17 +16,22 @@
 4. A move affects only me and one disc beside me. No disc is lost, and no notch changes its width.
 5. I can't get stuck: every move can be taken back by another move.
 6. Every gallery can be finished, and its replay does so by moves that I could make myself.
+7. The picture never misleads me: it shows the floors that bear weight and no others, and only the
+   disc at hand is gold.
+8. Undo brings back the position before my last move or restart, and restart brings back the start.
+9. No key crashes the game, and nothing that I do in one gallery loses my progress in another.
 
 ## Other rules
 - Only a move's result counts, so one move may swap the floor under something for another.
 - One disc is pushed at a time, and nothing leaves a gallery's 13 by 7 tiles.
 - A disc may stand on the door, which is land. The gallery ends when the player steps there.
 - After a move, the gold disc is the one ahead or just moved, or else the next one clockwise.
-- Stepping aside lets go of a held disc, and pushing it doesn't.
+- Stepping aside, switching discs, undo and restart let go of a held disc. Pushing it doesn't.
 - Steps and turns count as moves. Holding, switching discs and refused moves don't.
 - A restart can be undone.
 - Every gallery is open from the start, and is found as it was left. Nothing is saved on quitting.
-- At the door, Enter opens the next gallery that hasn't been crossed, or the list if none is left.
+- At the door, Enter opens the next gallery that hasn't been crossed, going round after the last, or
+  the list if none is left. Steps and turns do nothing there.
 - The list shows the fewest moves in which each gallery was crossed. Watching a replay doesn't
   count, and leaves the player's own position alone.
 - Below 80 columns the lines of text may be cut short, and below 52 by 17 the game asks for a larger
