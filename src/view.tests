@@ -60,8 +60,13 @@ test "the disc at hand is described, and can be turned both ways and hauled" {
 test "a refusal is explained" {
   expect screen_after("h").contains("That would leave you with no floor.")
   expect screen_after("jll").contains("That would leave a disc with no floor.")
-  expect screen_after("gjjj\rh").contains("Something is in the way.")
+  expect screen_after("gjjj\rlll").contains("Something is in the way.")
   expect screen_after("x").contains("Stand beside a disc first.")
+}
+
+test "the gallery's edge is given as the reason, for the player and for a pushed disc" {
+  screen = screen_after(each("gjjj\rh", "gjjjjjj\rlkh"))
+  expect screen.contains("That's the edge of the gallery.")
 }
 
 test "u undoes and r restarts" {
