@@ -40,6 +40,8 @@ pub fn Board.new(take ground: Ground, take discs: List<Disc>, player: Spot) -> B
     result.ground == old ground and result.discs == old discs and result.player == player
   }
 
+  claim if fails reason { move_rule.is_flaw(reason, old ground, old discs, player) }
+
   if is_crowded(ground, discs, player) { fail Refusal.blocked }
   if not bears(ground, discs, player) { fail Refusal.player_would_fall(player) }
   if discs.first_where(disc => not bears(ground, discs, disc.at)) is some(disc) {
@@ -84,6 +86,8 @@ pub fn Board.after(self, move: Move) -> Board {
       succeeds and result == safe
     }
   }
+
+  claim if fails reason { move_rule.explains(reason, self, move) }
 
   var discs = @discs, player = @player
   match move {

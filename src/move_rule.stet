@@ -1,5 +1,5 @@
 // The spec's rule for moves. board.stet is proved to follow it, so keep the two apart.
-import ./board { Board, Ground, Move }
+import ./board { Board, Ground, Move, Refusal }
 import ./floor_rule
 import ./floors { Disc }
 import ./grid { Side, Spot }
@@ -64,6 +64,30 @@ pub spec fn leads_to(before: Board, move: Move, discs: [Disc], player: Spot) -> 
         discs[i] == disc
       }
     }
+}
+
+// Says whether this is really wrong with an arrangement.
+pub spec fn is_flaw(reason: Refusal, ground: Ground, discs: [Disc], player: Spot) -> Bool {
+  match reason {
+    :blocked => not nothing_overlaps(ground, discs, player)
+    :player_would_fall(spot) => spot == player and not has_footing(spot, ground, discs)
+    :disc_would_fall(spot) =>
+      (any disc in discs { disc.at == spot }) and not has_footing(spot, ground, discs)
+    :no_disc => false
+  }
+}
+
+// Says whether the reason that's given for refusing a move is true.
+pub spec fn explains(reason: Refusal, before: Board, move: Move) -> Bool {
+  match reason {
+    :no_disc => move is not :walk(_)
+      and every disc in before.discs { not touches(move, before.player, disc) }
+    :blocked | :player_would_fall(_) | :disc_would_fall(_) => any discs: List<Disc> {
+      any player: Spot {
+        leads_to(before, move, discs, player) and is_flaw(reason, before.ground, discs, player)
+      }
+    }
+  }
 }
 
 spec fn reverse_of(move: Move, before: Board) -> Move {

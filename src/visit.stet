@@ -79,7 +79,7 @@ pub fn Visit.step(edit self, side: Side) {
 pub fn Visit.turn(edit self, spin: Spin) {
   claim match old @hand {
     some(side) => visit_rule.tries(old self, :turn(side, spin), self)
-    none => visit_rule.refuses(old self, self)
+    none => visit_rule.finds_no_disc(old self, self)
   }
 
   if @hand is some(side) { @play(:turn(side, spin)) } else { @refusal = :no_disc }
@@ -87,7 +87,7 @@ pub fn Visit.turn(edit self, spin: Spin) {
 
 pub fn Visit.hold_or_let_go(edit self) {
   claim if old @hand is none {
-    visit_rule.refuses(old self, self)
+    visit_rule.finds_no_disc(old self, self)
   } else {
     self == Visit { ..old self, is_holding: not old @is_holding, refusal: none }
   }
@@ -99,7 +99,7 @@ pub fn Visit.hold_or_let_go(edit self) {
 pub fn Visit.choose_next_disc(edit self) {
   claim match old @hand {
     some(side) => visit_rule.switches_from(side, old self, self)
-    none => visit_rule.refuses(old self, self)
+    none => visit_rule.finds_no_disc(old self, self)
   }
 
   @refusal = if @hand is none { :no_disc } else { none }

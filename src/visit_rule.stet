@@ -11,9 +11,13 @@ spec fn is_allowed(move: Move, from: Board) -> Bool {
   }
 }
 
-// The move is made if it's allowed, however the visit has gone so far, and is otherwise refused.
+// The move is made if it's allowed, however the visit has gone so far, and is otherwise refused
+// for a reason that's true.
 pub spec fn tries(before: Visit, move: Move, after: Visit) -> Bool {
-  if is_allowed(move, before.board) { makes(before, move, after) } else { refuses(before, after) }
+  if is_allowed(move, before.board) { return makes(before, move, after) }
+  after.refusal is some(reason)
+    and move_rule.explains(reason, before.board, move)
+    and changes_nothing(before, after)
 }
 
 spec fn makes(before: Visit, move: Move, after: Visit) -> Bool {
@@ -41,10 +45,13 @@ spec fn keeps_hold(before: Visit, move: Move) -> Bool {
   }
 }
 
-// A reason is given, and nothing else changes.
-pub spec fn refuses(before: Visit, after: Visit) -> Bool {
-  after.refusal is not none
-    and keeps_position(before, after)
+// There's no disc at hand to act on, and the player is told so.
+pub spec fn finds_no_disc(before: Visit, after: Visit) -> Bool {
+  after.refusal == :no_disc and changes_nothing(before, after)
+}
+
+spec fn changes_nothing(before: Visit, after: Visit) -> Bool {
+  keeps_position(before, after)
     and after.hand == before.hand
     and after.is_holding == before.is_holding
 }
