@@ -12,7 +12,8 @@
 1. A floor is there exactly when three or four notches point along all of its edges, and nothing
    interrupts those edges.
 2. Neither I nor a disc is ever left over open water, and no two things share a tile.
-3. A move is refused only if it's blocked or something would fall, and then nothing changes.
+3. A move is refused only if it's blocked, would leave the gallery or would let something fall. Then
+   nothing changes, and the reason that I'm given is true.
 4. A move affects only me and one disc beside me. No disc is lost, and no notch changes its width.
 5. I can't get stuck: every move can be taken back by another move.
 6. Every gallery can be finished, and its replay does so by moves that I could make myself.

@@ -24,7 +24,7 @@ pub fn Move.disc_side(self) -> Side {
   }
 }
 
-pub type Refusal = blocked | no_disc | player_would_fall(Spot) | disc_would_fall(Spot)
+pub type Refusal = blocked | at_edge | no_disc | player_would_fall(Spot) | disc_would_fall(Spot)
 
 pub type Board {
   pub readonly ground: Ground,
@@ -92,14 +92,14 @@ pub fn Board.after(self, move: Move) -> Board {
   var discs = @discs, player = @player
   match move {
     :walk(side) => {
-      player = @player.beside(side) else fail Refusal.blocked
+      player = @player.beside(side) else fail Refusal.at_edge
       if @disc_beside(side) is some(pushed) {
-        discs[pushed].at = player.beside(side) else fail Refusal.blocked
+        discs[pushed].at = player.beside(side) else fail Refusal.at_edge
       }
     }
     :haul(side) => {
       hauled = @disc_beside(side.opposite) else fail Refusal.no_disc
-      player = @player.beside(side) else fail Refusal.blocked
+      player = @player.beside(side) else fail Refusal.at_edge
       discs[hauled].at = @player
     }
     :turn(side, spin) => {

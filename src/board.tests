@@ -13,9 +13,13 @@ test "walking pushes a disc, hauling pulls it, and turning leaves both in place"
   expect played("V0 @@ L0 []", "w- e+ e+") == played("V7 @@ L2 []", "")
 }
 
-test "the rim, a pillar and a second disc are all in the way" {
-  expect played("@@ []", each("n", "w")) fails Refusal.blocked
-  expect played("V0 @@ []", "w") fails Refusal.blocked
+test "nothing is walked, pushed or hauled past the gallery's edge" {
+  expect played("@@ []", each("n", "w")) fails Refusal.at_edge
+  expect played("V0 @@ []", "w") fails Refusal.at_edge
+  expect played("@@ V0 []", "W") fails Refusal.at_edge
+}
+
+test "a pillar and a second disc are in the way" {
   expect played(each("@@ ## []", "@@ V0 ## []", "@@ V0 V0 .. []"), "e") fails Refusal.blocked
   expect played(each("V0 @@ ## []", "V0 @@ V0 .. []"), "E") fails Refusal.blocked
 }

@@ -29,6 +29,10 @@ pub spec fn is_step(from: Spot, side: Side, to: Spot) -> Bool {
   }
 }
 
+spec fn is_at_edge(from: Spot, side: Side) -> Bool {
+  every to: Spot { not is_step(from, side, to) }
+}
+
 // Says whether the move acts on this disc.
 pub spec fn touches(move: Move, player: Spot, disc: Disc) -> Bool {
   match move {
@@ -73,7 +77,7 @@ pub spec fn is_flaw(reason: Refusal, ground: Ground, discs: [Disc], player: Spot
     :player_would_fall(spot) => spot == player and not has_footing(spot, ground, discs)
     :disc_would_fall(spot) =>
       (any disc in discs { disc.at == spot }) and not has_footing(spot, ground, discs)
-    :no_disc => false
+    :at_edge | :no_disc => false
   }
 }
 
@@ -82,6 +86,13 @@ pub spec fn explains(reason: Refusal, before: Board, move: Move) -> Bool {
   match reason {
     :no_disc => move is not :walk(_)
       and every disc in before.discs { not touches(move, before.player, disc) }
+    :at_edge => match move {
+      :walk(side) => is_at_edge(before.player, side) or any disc in before.discs {
+        touches(move, before.player, disc) and is_at_edge(disc.at, side)
+      }
+      :haul(side) => is_at_edge(before.player, side)
+      :turn(_, _) => false
+    }
     :blocked | :player_would_fall(_) | :disc_would_fall(_) => any discs: List<Disc> {
       any player: Spot {
         leads_to(before, move, discs, player) and is_flaw(reason, before.ground, discs, player)

@@ -58,6 +58,7 @@ const rules = "Reach the green door. A triangle or rectangle bears weight when e
 
 table explanation(refusal: Refusal) -> Str {
   :blocked              => "Something is in the way."
+  :at_edge              => "That's the edge of the gallery."
   :no_disc              => "Stand beside a disc first."
   :player_would_fall(_) => "That would leave you with no floor."
   :disc_would_fall(_)   => "That would leave a disc with no floor."
