@@ -172,3 +172,10 @@ test "even with 16 colors, the waves, marks and figures stand out from what's be
   ink = each(gold, chalk, mist, coral, mint, amber, stone, sky)
   expect basic_codes(ink) != basic_codes(background(each(true, false), each(true, false)))
 }
+
+test "with 16 colors, a held disc doesn't look as if it would sink" {
+  var shown = Visit.new(notation.parse_map("@@ V0 []"))
+  shown.hold_or_let_go()
+  (_, style) = Seen.new(shown, 3).cell(Spot { x: 1, y: 0 }, 1, 1)
+  expect basic_codes(style.color) != basic_codes(coral)
+}
