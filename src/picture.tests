@@ -1,3 +1,4 @@
+import colors { ColorSupport }
 import ./board { Board }
 import ./galleries
 import ./notation
@@ -141,12 +142,6 @@ test "a floor is lighter than what's around it and has no waves, and open water 
   expect seen.cell(floored, 0, 0).1.background == background(false, true)
 }
 
-test "land, floors and water all have different colors, and so do the figures" {
-  grounds = [water, background(false, true), background(true, false), background(true, true)]
-  expect Set.of(grounds).size == 4 and background(false, false) == water
-  expect Set.of([gold, amber, chalk, coral, mint, stone, sky]).size == 7
-}
-
 test "a refusal turns red whatever would sink" {
   var shown = Visit.new(notation.parse_map("[] L2 ~~ v5\n.. @@\n.. V0"))
   shown.turn(:clockwise)
@@ -161,21 +156,36 @@ test "a refusal turns red whatever would sink" {
 expect scale_for(80, 21) == 3 and scale_for(52, 14) == 2 and scale_for(999, 999) == 8
 expect scale_for(51, 14) is none and scale_for(52, 13) is none
 
-// Returns the codes that select this color on a terminal that has only 16.
-fn basic_codes(color: Color) -> Text {
-  tui.format_runs([tui.Run { text: "x", style: Style { color } }], :ansi16)
+const inks: List<Color> = [gold, amber, chalk, mist, coral, mint, stone, sky]
+
+// Returns the codes that select this color on a terminal with this palette.
+fn codes(color: Color, palette: ColorSupport) -> Text {
+  tui.format_runs([tui.Run { text: "x", style: Style { color } }], palette)
 }
 
-test "even with 16 colors, the waves, marks and figures stand out from what's behind them" {
-  expect basic_codes(wave) != basic_codes(water)
+fn are_distinct(shown: [Color], palette: ColorSupport) -> Bool {
+  Set.of(shown.map(color => codes(color, palette))).size == shown.size
+}
 
-  ink = each(gold, chalk, mist, coral, mint, amber, stone, sky)
-  expect basic_codes(ink) != basic_codes(background(each(true, false), each(true, false)))
+test "in every palette, the marks and figures differ from each other and from what's behind them" {
+  palette = each(ColorSupport.ansi16, :ansi256, :true_color)
+  expect are_distinct(inks + [wave, background(each(true, false), each(true, false))], palette)
+}
+
+// With 16 colors a floor can't be just a little lighter, so there it only hides the waves.
+test "land differs from water in every palette, and a floor from both with 256 colors or more" {
+  grounds = [water, background(false, true), background(true, false), background(true, true)]
+  expect background(false, false) == water
+  expect are_distinct(grounds, each(ColorSupport.ansi256, :true_color))
+  expect are_distinct(
+    [background(false, each(true, false)), background(true, each(true, false))],
+    :ansi16,
+  )
 }
 
 test "with 16 colors, a held disc doesn't look as if it would sink" {
   var shown = Visit.new(notation.parse_map("@@ V0 []"))
   shown.hold_or_let_go()
   (_, style) = Seen.new(shown, 3).cell(Spot { x: 1, y: 0 }, 1, 1)
-  expect basic_codes(style.color) != basic_codes(coral)
+  expect are_distinct([style.color, coral], :ansi16)
 }
