@@ -17,7 +17,7 @@ pub const mist: Color = :rgb(180, 182, 186)
 pub const coral: Color = :rgb(255, 120, 110)
 pub const mint: Color = :rgb(120, 240, 170)
 const wave: Color = :rgb(30, 115, 135)
-pub const amber: Color = :rgb(255, 145, 40)
+pub const amber: Color = :rgb(200, 140, 20)  // With 16 colors, a brighter one is gold or coral.
 const stone: Color = :rgb(165, 130, 150)
 const sky: Color = :rgb(110, 215, 255)
 
