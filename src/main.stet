@@ -1,7 +1,8 @@
 // Floors That Aren't There: a puzzle game for the terminal.
 //
 // term_ui isn't proved never to panic. app.stet and picture.stet don't use it, so they have the
-// stricter `must not panic`, which covers all that they import.
+// stricter `must not panic`, which covers all that they import, and `view.show` has a claim of its
+// own.
 must only panic explicitly
 
 import cli

@@ -66,6 +66,18 @@ table explanation(refusal: Refusal) -> Str {
 
 // This runs again after every key or timer, so the state changes only inside a handler.
 pub fn show(edit app: App) {
+  // No screen or key handler panics. The exceptions are term_ui's own bookkeeping.
+  claim never panics except [
+    ui.ViewProvider.close_node,
+    ui.ViewProvider.close_scope,
+    ui.ViewProvider.current_identity,
+    ui.ViewProvider.depth_in_component,
+    ui.ViewProvider.end_scope,
+    ui.ViewProvider.open_node,
+    ui.ViewProvider.open_scope,
+    ui.ViewProvider.request,
+  ]
+
   ui.column(height: :fill, style: ink(picture.mist), () => match app.screen {
     :playing => play_screen(edit app)
     :help => help_screen(edit app)
