@@ -7,6 +7,13 @@
 - **Does a floor include its own edges and corners?** We say yes. So a floor can hold up its own
   corner, and a disc may be pushed off the shore if it completes a shape where it lands.
 - **Does "haul" mean pulling?** We say yes: a disc can be pulled as well as pushed.
+- **May a move swap the floor under something for another?** We say yes: only a move's result
+  counts. Read strictly, the spec refuses it, since it removes a floor that something is on. It can
+  happen in The Last Room.
+- **Should quitting ask first, or save?** It does neither, so `q`, which is next to Tab, loses every
+  position and best result at once.
+- **Should a gold aiming mark show whether its tile bears weight?** It's the same over a floor as
+  over open water, and replaces the dot. Without color it looks much like a dot too.
 
 ## Rules that must always hold
 1. A floor is there exactly when three or four notches point along all of its edges, and nothing
@@ -15,7 +22,7 @@
 3. A move is refused only if it's blocked, would leave the gallery or would let something fall. Then
    nothing changes, and the reason that I'm given is true.
 4. A move affects only me and one disc beside me. No disc is lost, and no notch changes its width.
-5. I can't get stuck: every move can be taken back by another move.
+5. I can't get stuck: every move can be taken back by another move, or at the door by undo.
 6. Every gallery can be finished, and its replay does so by moves that I could make myself.
 7. The picture never misleads me: it shows the floors that bear weight and no others, and only the
    disc at hand is gold.
@@ -23,8 +30,8 @@
 9. No key crashes the game, and nothing that I do in one gallery loses my progress in another.
 
 ## Other rules
-- Only a move's result counts, so one move may swap the floor under something for another.
 - One disc is pushed at a time, and nothing leaves a gallery's 13 by 7 tiles.
+- A refusal marks one tile in red, even if several things would fall. The player's comes first.
 - A disc may stand on the door, which is land. The gallery ends when the player steps there.
 - After a move, the gold disc is the one ahead or just moved, or else the next one clockwise.
 - Stepping aside, switching discs, undo and restart let go of a held disc. Pushing it doesn't.
@@ -36,4 +43,4 @@
 - The list shows the fewest moves in which each gallery was crossed. Watching a replay doesn't
   count, and leaves the player's own position alone.
 - Below 80 columns the lines of text may be cut short, and below 52 by 17 the game asks for a larger
-  window.
+  window. The keys still work meanwhile.
