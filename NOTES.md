@@ -1,15 +1,6 @@
 # Notes
 
 ## Open questions about the spec
-- **What interrupts an edge?** We take it to be a pillar or another disc that stands on the edge.
-  The player doesn't, or nobody could step onto a floor. Nor do land, another floor's edge, or
-  anything inside the shape. So a disc can cross an edge only while nothing needs that floor.
-- **Does a floor include its own edges and corners?** We say yes. So a floor can hold up its own
-  corner, and a disc may be pushed off the shore if it completes a shape where it lands.
-- **Does "haul" mean pulling?** We say yes: a disc can be pulled as well as pushed.
-- **May a move swap the floor under something for another?** We say yes: only a move's result
-  counts. Read strictly, the spec refuses it, since it removes a floor that something is on. It can
-  happen in The Last Room.
 - **Should quitting ask first, or save?** It does neither, so `q`, which is next to Tab, loses every
   position and best result at once.
 - **Should a gold aiming mark show whether its tile bears weight?** It's the same over a floor as
@@ -30,6 +21,12 @@
 9. No key crashes the game, and nothing that I do in one gallery loses my progress in another.
 
 ## Other rules
+- A pillar or another disc that stands on an edge interrupts it. The player doesn't, and nor do
+  land, another floor's edge, or anything inside the shape.
+- A floor includes its edges and corners. So it can hold up its own corner, and a disc may be pushed
+  off the shore if it completes a shape where it lands.
+- To haul is to pull.
+- Only a move's result counts, so a move may swap the floor under something for another.
 - One disc is pushed at a time, and nothing leaves a gallery's 13 by 7 tiles.
 - A refusal marks one tile in red, even if several things would fall. The player's comes first.
 - A disc may stand on the door, which is land. The gallery ends when the player steps there.
