@@ -1,4 +1,5 @@
 import ./board { Move }
+import ./grid { Spot }
 
 const first_solution = "jlxxklllllllllk"
 
@@ -186,6 +187,15 @@ test "a long game is played, counted and undone like a short one" {
   expect player.press("kj".repeat(150) + first_solution).contains("Crossed in 315 moves.")
   expect player.press("ru").contains("Crossed in 315 moves.")
   expect player.press("u".repeat(315)) == start
+}
+
+test "steps and undo still work after 5,000 moves" {
+  set_time_limit(120s)
+  var player = Player.new()
+  expect player.press("lh".repeat(2500) + "l").contains("5,001 moves")
+  expect player.app.visit().board.player == Spot { x: 2, y: 4 }
+  expect player.press("u").contains("5,000 moves")
+  expect player.app.visit().board.player == Spot { x: 1, y: 4 }
 }
 
 test "the whole game can be finished from the keyboard, and then Enter shows the results" {

@@ -33,10 +33,15 @@ fn main() {
   wait_for(terminal, edit screen, "Four Corners")
 
   // The keys of a long game are sent in rounds, to fit the terminal's buffer.
-  for round in 1..=20 {
+  for round in 1..=50 {
     terminal.add("lh".repeat(50).bytes)
     wait_for(terminal, edit screen, " {(100 * round).with_commas()} moves")
   }
+
+  terminal.add("l".bytes)
+  wait_for(terminal, edit screen, " 5,001 moves")
+  terminal.add("u".bytes)
+  wait_for(terminal, edit screen, " 5,000 moves")
 
   terminal.add("q".bytes)
 
