@@ -3,7 +3,8 @@ must not panic
 
 import ./galleries { Gallery }
 import ./replay { Replay }
-import ./visit { Visit }
+import ./visit { Action, Visit }
+import ./visit_rule
 
 pub type GalleryIndex = Int where 0 <= it < galleries.all.size
 
@@ -46,8 +47,9 @@ pub fn App.open(edit self, index: GalleryIndex) {
 }
 
 // Changes the open gallery, and records it if the player is then at the door.
-pub fn App.act(edit self, action: fn(edit Visit)) {
+pub fn App.act(edit self, action: Action) {
   claim terminates
+  claim visit_rule.carries_out(action, (old self).visit(), @visit())
   claim @current == old @current and @screen == old @screen
   claim every index, earlier in old @progress {
     if index != @current { @progress[index] == earlier }
@@ -56,7 +58,15 @@ pub fn App.act(edit self, action: fn(edit Visit)) {
   claim @progress[@current].best == best_after(@visit(), (old @progress)[@current].best)
 
   edit progress = @progress[@current]
-  action(edit progress.visit)
+  match action {
+    :step(side) => progress.visit.step(side)
+    :turn(spin) => progress.visit.turn(spin)
+    :hold_or_let_go => progress.visit.hold_or_let_go()
+    :choose_next_disc => progress.visit.choose_next_disc()
+    :undo => progress.visit.undo()
+    :restart => progress.visit.restart()
+  }
+
   moves = progress.visit.move_count
   if progress.visit.board.is_solved() { progress.best = min(progress.best else moves, moves) }
 }

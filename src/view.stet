@@ -101,8 +101,8 @@ fn play_screen(edit app: App) {
     handle_moves(edit app)
   }
 
-  if ui.is_pressed(:char('u')) { app.act((edit played) => played.undo()) }
-  if ui.is_pressed(:char('r')) { app.act((edit played) => played.restart()) }
+  if ui.is_pressed(:char('u')) { app.act(:undo) }
+  if ui.is_pressed(:char('r')) { app.act(:restart) }
   if ui.is_pressed(:char('s')) { app.screen = :watching(Replay.new(app.gallery())) }
   if ui.is_pressed(:char('?')) { app.screen = :help }
   if ui.is_pressed(:char('g')) or ui.is_pressed(:escape) { app.screen = :choosing(app.current) }
@@ -110,13 +110,13 @@ fn play_screen(edit app: App) {
 
 fn handle_moves(edit app: App) {
   for (key, side) in step_keys {
-    if ui.is_pressed(key) { app.act((edit played) => played.step(side)) }
+    if ui.is_pressed(key) { app.act(:step(side)) }
   }
 
-  if ui.is_pressed(:char('z')) { app.act((edit played) => played.turn(:counterclockwise)) }
-  if ui.is_pressed(:char('x')) { app.act((edit played) => played.turn(:clockwise)) }
-  if ui.is_pressed(:char(' ')) { app.act((edit played) => played.hold_or_let_go()) }
-  if ui.is_pressed(:tab) { app.act((edit played) => played.choose_next_disc()) }
+  if ui.is_pressed(:char('z')) { app.act(:turn(:counterclockwise)) }
+  if ui.is_pressed(:char('x')) { app.act(:turn(:clockwise)) }
+  if ui.is_pressed(:char(' ')) { app.act(:hold_or_let_go) }
+  if ui.is_pressed(:tab) { app.act(:choose_next_disc) }
 }
 
 // The player's own visit is left alone, and watching doesn't count as crossing.

@@ -137,10 +137,7 @@ fn Player.part_way(index: GalleryIndex, progress: u8) -> Player {
   var player = Player.new()
   player.app.open(index)
   solution = galleries.all[index].solution
-  for move in solution.first_items(Int(progress) % (solution.size + 1)) {
-    player.app.act((edit played) => played.play(move))
-  }
-
+  for move in solution.first_items(Int(progress) % (solution.size + 1)) { player.make(move) }
   player
 }
 

@@ -4,6 +4,9 @@ import ./grid { Side }
 import ./move_rule
 import ./visit_rule
 
+// What a key can ask for during play.
+pub type Action = step(Side) | turn(Spin) | hold_or_let_go | choose_next_disc | undo | restart
+
 pub type Visit {
   pub readonly board: Board,
   pub readonly move_count: Size = 0,
@@ -70,37 +73,26 @@ pub fn Visit.play(edit self, move: Move) {
 
 // Stepping away from a disc that's held hauls it, and stepping aside lets it go.
 pub fn Visit.step(edit self, side: Side) {
-  spec is_backing_away = old @is_holding and old @hand == side.opposite
-  claim visit_rule.tries(old self, if is_backing_away { :haul(side) } else { :walk(side) }, self)
+  claim visit_rule.carries_out(:step(side), old self, self)
 
   @play(if @is_holding and @hand == side.opposite { :haul(side) } else { :walk(side) })
 }
 
 pub fn Visit.turn(edit self, spin: Spin) {
-  claim match old @hand {
-    some(side) => visit_rule.tries(old self, :turn(side, spin), self)
-    none => visit_rule.finds_no_disc(old self, self)
-  }
+  claim visit_rule.carries_out(:turn(spin), old self, self)
 
   if @hand is some(side) { @play(:turn(side, spin)) } else { @refusal = :no_disc }
 }
 
 pub fn Visit.hold_or_let_go(edit self) {
-  claim if old @hand is none {
-    visit_rule.finds_no_disc(old self, self)
-  } else {
-    self == Visit { ..old self, is_holding: not old @is_holding, refusal: none }
-  }
+  claim visit_rule.carries_out(:hold_or_let_go, old self, self)
 
   @refusal = if @hand is none { :no_disc } else { none }
   @is_holding = @hand is not none and not @is_holding
 }
 
 pub fn Visit.choose_next_disc(edit self) {
-  claim match old @hand {
-    some(side) => visit_rule.switches_from(side, old self, self)
-    none => visit_rule.finds_no_disc(old self, self)
-  }
+  claim visit_rule.carries_out(:choose_next_disc, old self, self)
 
   @refusal = if @hand is none { :no_disc } else { none }
   @is_holding = false

@@ -89,16 +89,14 @@ test "undo and restart let go of a held disc, and clear a refusal" {
   expect visit.board == parse_map("V0 .. @@ ## []")
 }
 
-type Action = step(Side) | turn(Spin) | hold | choose | undo | restart
-
 test "the hand is on a disc whenever one is in reach" (actions: List<Action>) {
   var visit = Visit.new(parse_map(".. .. V0 ..\n.. L0 @@ ..\n.. .. V0 ..\n[] .. .. .."))
   for action in actions {
     match action {
       :step(side) => visit.step(side)
       :turn(spin) => visit.turn(spin)
-      :hold => visit.hold_or_let_go()
-      :choose => visit.choose_next_disc()
+      :hold_or_let_go => visit.hold_or_let_go()
+      :choose_next_disc => visit.choose_next_disc()
       :undo => visit.undo()
       :restart => visit.restart()
     }

@@ -2,7 +2,25 @@
 import ./board { Board, Move }
 import ./grid { Side }
 import ./move_rule
-import ./visit { Visit }
+import ./visit { Action, Visit }
+
+// Says what each action has to do to a visit.
+pub spec fn carries_out(action: Action, before: Visit, after: Visit) -> Bool {
+  match (action, before.hand) {
+    (:step(side), _) => tries(before, step_toward(side, before), after)
+    (:turn(spin), some(side)) => tries(before, :turn(side, spin), after)
+    (:hold_or_let_go, some(_)) => changes_hold(before, after)
+    (:choose_next_disc, some(side)) => switches_from(side, before, after)
+    (:turn(_) | :hold_or_let_go | :choose_next_disc, none) => finds_no_disc(before, after)
+    (:undo, _) => undoes(before, after)
+    (:restart, _) => restarts(before, after)
+  }
+}
+
+// Backing away from a disc that's held hauls it.
+spec fn step_toward(side: Side, before: Visit) -> Move {
+  if before.is_holding and before.hand == side.opposite { :haul(side) } else { :walk(side) }
+}
 
 // Every Board is safe, so this says that nothing is in the way and nothing would fall.
 spec fn is_allowed(move: Move, from: Board) -> Bool {
@@ -46,7 +64,7 @@ spec fn keeps_hold(before: Visit, move: Move) -> Bool {
 }
 
 // There's no disc at hand to act on, and the player is told so.
-pub spec fn finds_no_disc(before: Visit, after: Visit) -> Bool {
+spec fn finds_no_disc(before: Visit, after: Visit) -> Bool {
   after.refusal == :no_disc and changes_nothing(before, after)
 }
 
@@ -62,8 +80,15 @@ spec fn keeps_position(before: Visit, after: Visit) -> Bool {
     and after.past == before.past
 }
 
+spec fn changes_hold(before: Visit, after: Visit) -> Bool {
+  keeps_position(before, after)
+    and after.hand == before.hand
+    and after.is_holding != before.is_holding
+    and after.refusal is none
+}
+
 // The next disc clockwise comes to hand, and isn't held.
-pub spec fn switches_from(side: Side, before: Visit, after: Visit) -> Bool {
+spec fn switches_from(side: Side, before: Visit, after: Visit) -> Bool {
   keeps_position(before, after) and settles(quarters_from(side, 1), after)
 }
 
