@@ -5,6 +5,7 @@ import ./app { App, GalleryIndex }
 import ./board { Refusal }
 import ./galleries
 import ./grid { Side }
+import ./key_rule
 import ./picture
 import ./replay { Replay }
 import ./visit { Visit }
@@ -77,6 +78,19 @@ pub fn show(edit app: App) {
     ui.ViewProvider.open_scope,
     ui.ViewProvider.request,
   ]
+
+  // During play, each action's key is listened for, and when it's pressed the action is taken.
+  claim every key: Key {
+    if old app.screen is :playing and key_rule.action_for(key, (old app).visit()) is not none {
+      ui.is_pressed(key, :plain) called
+    }
+  }
+
+  claim after ui.is_pressed(key) returned true {
+    if old app.screen is :playing and key_rule.action_for(key, (old app).visit()) is some(action) {
+      App.act(_, action) called
+    }
+  }
 
   ui.column(height: :fill, style: ink(picture.mist), () => match app.screen {
     :playing => play_screen(edit app)
