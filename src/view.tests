@@ -315,6 +315,55 @@ test "q quits from every screen" {
   expect player.session.has_quit()
 }
 
+const question = "Quit and lose your progress? y/n"
+
+fn is_asked_on(screen: Str) -> Bool { screen.lines().last()?.trim() == question }
+
+fn Player.press_escape(edit self) -> Text {
+  @session.send_event(:key(:escape, :plain))
+  @press("")
+}
+
+test "q asks first, and only y quits" {
+  var player = Player.new()
+  before = player.press("jl ")
+  expect before.contains("2 moves") and before.contains("You hold")
+  expect is_asked_on(player.press("q")) and not player.session.has_quit()
+  expect player.press("q") == before and player.press("qx") == before
+  expect not player.session.has_quit()
+  _ = player.press(each("qy", "qY"))
+  expect player.session.has_quit()
+}
+
+test "a crossing is worth asking about, even when it's been undone and another gallery is open" {
+  var player = Player.new()
+  help = player.press(first_solution + "u".repeat(15) + "gj\r?")
+  expect is_asked_on(player.press("q")) and player.press_escape() == help
+  _ = player.press_escape()
+  expect player.press("g").lines().any(line => {
+    line.contains("Three Notches") and line.contains("crossed in 15 moves")
+  })
+}
+
+test "a replay stands still while the question is up, and then plays or is paused as before" {
+  var player = Player.new()
+  is_paused = each(false, true)
+  asking = player.press(if is_paused { "jrs q" } else { "jrsq" })
+  expect is_asked_on(asking) and asking.contains("move 0 of 15") and player.wait(6) == asking
+  _ = player.press("n")
+  expect player.wait(2).contains(if is_paused { "move 0 of 15" } else { "move 2 of 15" })
+}
+
+test "q quits at once after a replay and a move that was undone" {
+  var player = Player.new()
+  _ = player.press("s")
+  expect player.wait(15).contains("That's one way across.")
+  _ = player.press_escape()
+  expect player.press("k").contains("1 move")
+  _ = player.press("uq")
+  expect player.session.has_quit()
+}
+
 test "a window that's too small says so" {
   size = each((51, 17), (52, 16), (52, 17))
   var player = Player.new(size)
