@@ -1,5 +1,6 @@
 // What the keys have to do. view.stet is proved to follow this, so keep the two apart.
 import extra/tui { Key }
+import ./app { App }
 import ./visit { Action, Visit }
 
 // At the door, only undo and restart do anything.
@@ -18,4 +19,9 @@ pub spec fn action_for(key: Key, played: Visit) -> Action? {
     :tab => :choose_next_disc
     else => none
   }
+}
+
+// Some gallery has been crossed, or has something to undo.
+pub spec fn has_something_to_lose(app: App) -> Bool {
+  any progress in app.progress { progress.best is not none or progress.visit.past.size > 0 }
 }

@@ -92,6 +92,13 @@ pub fn show(edit app: App) {
     }
   }
 
+  // No screen quits and loses progress unless the player says yes.
+  claim before ui.quit() {
+    not key_rule.has_something_to_lose(old app)
+      or ui.is_pressed(:char('y'), :plain) returned true
+      or ui.is_pressed(:char('Y'), :plain) returned true
+  }
+
   ui.column(height: :fill, style: ink(picture.mist), () => match app.screen {
     :playing => play_screen(edit app)
     :help => help_screen(edit app)

@@ -354,6 +354,48 @@ test "a replay stands still while the question is up, and then plays or is pause
   expect player.wait(2).contains(if is_paused { "move 0 of 15" } else { "move 2 of 15" })
 }
 
+// These lead to each screen with something to lose, in the open gallery or in another.
+const games_at_stake: List<Text> = [
+  "jl ",
+  "kkkk",
+  "k?",
+  "kgj",
+  "ks",
+  "ksl",
+  "kgj\r",
+  first_solution,
+]
+
+test "on every screen, any key but y takes the question away and changes nothing" (
+  key: Key,
+  mods: tui.Mods,
+) {
+  set_time_limit(120s)
+  var player = Player.new((52, 17))
+  before = player.press(each(games_at_stake))
+  game = copy player.app
+
+  // The keys that this screen would act on matter most.
+  for answer in player.session.active_events() + [:key(key, mods), :key(:char('y'), :ctrl)] {
+    if answer is :key(:char('y' | 'Y'), :plain) | :key(:char('c'), :ctrl) { continue }
+    if answer is not :key(_, _) { continue }
+    player.session.send_keys("q")
+    player.session.send_event(answer)
+    expect player.press("") == before and player.app == game and not player.session.has_quit()
+  }
+}
+
+test "on every screen and in any window, the question takes the last line, and y quits" {
+  set_time_limit(120s)
+  var player = Player.new(each((80, 24), (52, 17), (40, 10), (32, 2), (32, 1)))
+  before = player.press(each(games_at_stake)).lines()
+  asking = player.press("q")
+  expect is_asked_on(asking) and not player.session.has_quit()
+  expect asking.lines().first_items(before.size - 1) == before.first_items(before.size - 1)
+  _ = player.press("y")
+  expect player.session.has_quit()
+}
+
 test "q quits at once after a replay and a move that was undone" {
   var player = Player.new()
   _ = player.press("s")
