@@ -1,8 +1,6 @@
 # Notes
 
 ## Open questions about the spec
-- **Should quitting ask first, or save?** It does neither, so `q`, which is next to Tab, loses every
-  position and best result at once.
 - **Should a gold aiming mark show whether its tile bears weight?** It's the same over a floor as
   over open water, and replaces the dot. Without color it looks much like a dot too.
 
@@ -19,6 +17,9 @@
    disc at hand is gold.
 8. Undo brings back the position before my last move or restart, and restart brings back the start.
 9. No key crashes the game, and nothing that I do in one gallery loses my progress in another.
+10. `q` never loses my progress unless I say yes, and saying no changes nothing.
+11. Every step, turn, undo and restart that I key in during play is carried out by the rules,
+    however long I've played.
 
 ## Other rules
 - A pillar or another disc that stands on an edge interrupts it. The player doesn't, and nor do
@@ -35,6 +36,10 @@
 - Steps and turns count as moves. Holding, switching discs and refused moves don't.
 - A restart can be undone.
 - Every gallery is open from the start, and is found as it was left. Nothing is saved on quitting.
+- `q` asks first if any gallery has been crossed or has anything to undo. The question takes the
+  place of the line of keys, on any screen and in any window, and a replay stands still meanwhile.
+- `y` or `Y` then quits, with status 0. Any other key, even Ctrl-Z, only takes the question away. A
+  paste isn't a key, and is ignored. Ctrl-C and signals end the game without asking.
 - At the door, Enter opens the next gallery that hasn't been crossed, going round after the last, or
   the list if none is left. Steps and turns do nothing there.
 - The list shows the fewest moves in which each gallery was crossed. Watching a replay doesn't

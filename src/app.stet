@@ -17,6 +17,8 @@ pub type App {
   pub readonly progress: List<Progress>,
   pub readonly current: GalleryIndex = 0,
   pub screen: Screen = :playing,
+  // The question is shown over the screen, which waits for the answer.
+  pub is_asking_to_quit: Bool = false,
 }
   claim @progress.size == galleries.all.size
 
@@ -38,6 +40,10 @@ pub fn App.new() -> App {
 pub fn App.gallery(self) -> read Gallery { galleries.all[@current] }
 
 pub fn App.visit(self) -> read Visit { @progress[@current].visit }
+
+pub fn App.has_progress(self) -> Bool {
+  @progress.any(progress => progress.best is not none or not progress.visit.past.is_empty())
+}
 
 // Each gallery is found as it was left.
 pub fn App.open(edit self, index: GalleryIndex) {

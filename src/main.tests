@@ -25,8 +25,16 @@ test "Ctrl-C isn't a success" {
   expect main() == 130
 }
 
-test "the terminal is put back after SIGTERM" {
+test "with something to lose, y ends the game well and Ctrl-C needs no answer" {
+  run_as_written()
+  (keys, status) = each(("kqy", 0), ("kqnqY", 0), ("k\x03", 130), ("kq\x03", 130))
+  Stdin.after(1s, keys)
+  expect main() == status and Terminal.mode is :normal
+}
+
+test "the terminal is put back after SIGTERM, with no question or in spite of one" {
   run_as_written()  // If the signal were lost, the program would rightly keep running.
+  Stdin.after(500ms, each("x", "k", "kq"))
   Signals.after(1s, :term)
   _ = main()
   expect Terminal.mode is :normal and Signals.exit_signal == :term

@@ -92,11 +92,20 @@ pub fn show(edit app: App) {
     }
   }
 
-  // No screen quits and loses progress unless the player says yes.
+  // No screen quits and loses progress unless the player has been asked, and says yes.
   claim before ui.quit() {
-    not key_rule.has_something_to_lose(old app)
-      or ui.is_pressed(:char('y'), :plain) returned true
-      or ui.is_pressed(:char('Y'), :plain) returned true
+    if old app.is_asking_to_quit {
+      ui.is_pressed(:char('y'), :plain) returned true
+        or ui.is_pressed(:char('Y'), :plain) returned true
+    } else {
+      not key_rule.has_something_to_lose(old app)
+    }
+  }
+
+  if app.is_asking_to_quit {
+    quit_question(edit app)
+  } else if ui.is_pressed(:char('q')) {
+    if app.has_progress() { app.is_asking_to_quit = true } else { ui.quit() }
   }
 
   ui.column(height: :fill, style: ink(picture.mist), () => match app.screen {
@@ -105,8 +114,25 @@ pub fn show(edit app: App) {
     :choosing(selected) => gallery_list(edit app, selected)
     :watching(_) => replay_screen(edit app)
   })
+}
 
-  if ui.is_pressed(:char('q')) { ui.quit() }
+// It floats over the line of keys, so it shows even in a window that has no room for that line.
+fn quit_question(edit app: App) {
+  ui.overlay(:bottom_left, width: :fill, () => ui.column(style: ink(picture.gold), () => {
+    ui.text("Quit and lose your progress? y/n", align: :center)
+  }))
+
+  // Any other key is a no, and never reaches the screen below. Ctrl-C is left to term_ui.
+  ui.intercept_keys(event => match event {
+    :key(:char('y' | 'Y'), :plain) | :key(:char('c'), :ctrl) => false
+    :key(_, _) => {
+      app.is_asking_to_quit = false
+      true
+    }
+    else => false
+  })
+
+  if ui.is_pressed(:char('y')) or ui.is_pressed(:char('Y')) { ui.quit() }
 }
 
 fn play_screen(edit app: App) {
@@ -160,6 +186,7 @@ fn replay_screen(edit app: App) {
     ])
   }
 
+  if app.is_asking_to_quit { return }  // The replay stands still.
   if edit app.screen is :watching(running) { handle_replay(edit running) }
   if ui.is_pressed(:escape) or ui.is_pressed(:char('s')) { app.screen = :playing }
 }

@@ -291,12 +291,10 @@ test "the arrows step through a replay, and a step either way pauses it" {
 test "Esc opens the list from the game, and goes back to the game from every other screen" {
   var player = Player.new()
   game = player.press("kl")
-  player.session.send_event(:key(:escape, :plain))
-  expect player.press("") == screen_after("klg")
+  expect player.press_escape() == screen_after("klg")
 
   _ = player.press(each("j", "g?", "gsl"))
-  player.session.send_event(:key(:escape, :plain))
-  expect player.press("") == game
+  expect player.press_escape() == game
 }
 
 test "no keys break the screen" (choices: List<u8>) {
@@ -309,9 +307,9 @@ test "no keys break the screen" (choices: List<u8>) {
   }
 }
 
-test "q quits from every screen" {
+test "with nothing to lose, q quits at once from every screen" {
   var player = Player.new()
-  _ = player.press(each("", "?", "g", "s", first_solution) + "q")
+  _ = player.press(each("", "?", "g", "s", "h", "gj\r") + "q")
   expect player.session.has_quit()
 }
 
