@@ -58,6 +58,44 @@ test "the disc at hand is described, and can be turned both ways and hauled" {
   expect screen_after("jl h").contains("You hold a wide disc to your east")
 }
 
+// These are the box-drawing diagonals that look like / and \.
+const rising = '\u{2571}'
+const falling = '\u{2572}'
+
+// Lists the gold marks on an 80 by 24 screen in reading order, each with its tile.
+fn Player.gold_marks(edit self) -> Text {
+  var marks = List<Text>()
+  rows = @look().runs()
+  for y in 0..7 {
+    cells = rows[3 * y + 2].flat_map(run => run.text.char_list().map(c => (c, run.style.color)))
+    for x in 0..13 {
+      (glyph, color) = cells[6 * x + 4]
+      if color == picture.gold and glyph is not ' ' | '▀'..='▟' { marks.push("{glyph}{x},{y}") }
+    }
+  }
+
+  marks.join(" ")
+}
+
+test "a disc aims with dots over land, and with strokes over open water" {
+  var player = Player.new()
+  _ = player.press("jl")
+  expect player.gold_marks() == "•3,2 │3,3 │3,4 ─0,5 •1,5"
+  _ = player.press("x")
+  expect player.gold_marks()
+    == "{rising}8,0 {rising}7,1 {falling}0,2 {rising}6,2 •1,3 {rising}5,3 •2,4 {rising}4,4"
+  _ = player.press("x")
+  expect player.gold_marks() == ""
+}
+
+test "a disc aims with a dot over a floor too" {
+  var player = Player.new()
+  player.app.open(8)
+  expect player.press("lkxxxjhjlkllj l").contains("14 moves")
+  marks = player.gold_marks()
+  expect ["•2,5", "•4,5", "•5,6", "{rising}1,6"].all(mark => marks.contains(mark))
+}
+
 test "a refusal is explained" {
   expect screen_after("h").contains("That would leave you with no floor.")
   expect screen_after("jll").contains("That would leave a disc with no floor.")
