@@ -67,8 +67,8 @@ pub fn paint(edit frame: Frame, visit: Visit, scale: Scale) {
 }
 
 fn Scene.cell(self, column: Place, row: Place) -> (Char, Style) {
-  // A dot never lures the player into open water.
-  claim if result.0 == '·' {
+  // No dot, gray or gold, lures the player into open water.
+  claim if result.0 is '·' | '•' {
     any spot: Spot {
       picture_rule.is_middle(column, row, spot, @scale) and picture_rule.bears(spot, @visit.board)
     }
@@ -77,7 +77,7 @@ fn Scene.cell(self, column: Place, row: Place) -> (Char, Style) {
   claim every spot: Spot {
     if picture_rule.is_middle(column, row, spot, @scale)
         and picture_rule.is_bare(spot, @visit.board) {
-      picture_rule.is_marked_by(result.0, spot, @visit)
+      picture_rule.is_marked_by(result, spot, @visit)
     }
   }
 

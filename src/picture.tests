@@ -95,8 +95,8 @@ fn expect_true_picture(shown: Visit, scale: Scale, margin: (Int, Int) = (0, 0)) 
         expect seen.has_figure(spot, :pillar, stone)
       } else if spot == position.ground.door {
         expect seen.has_figure(spot, :door, mint)
-      } else if seen.mark(spot) != '•' {
-        expect (seen.mark(spot) == '·') == can_stand_on(spot, position)
+      } else {
+        expect (seen.mark(spot) is '·' | '•') == can_stand_on(spot, position)
       }
     }
   }

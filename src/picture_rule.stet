@@ -33,11 +33,30 @@ pub spec fn is_bare(spot: Spot, position: Board) -> Bool {
     and every disc in position.discs { disc.at != spot }
 }
 
-// A bare tile has a dot just when it bears weight, unless a cross or an aiming mark is there.
-pub spec fn is_marked_by(glyph: Char, spot: Spot, shown: Visit) -> Bool {
+// A bare tile has a dot just when it bears weight, unless a cross is there. Where the disc at hand
+// points, the dot is gold, and open water gets a gold stroke.
+pub spec fn is_marked_by(cell: (Char, Style), spot: Spot, shown: Visit) -> Bool {
+  (glyph, style) = cell
   if is_at_risk(spot, shown) { return glyph == '×' }
-  if is_aimed_at(spot, shown) { return glyph == '•' }
-  if bears(spot, shown.board) { glyph == '·' } else { glyph is ' ' | '~' }
+  if not is_aimed_at(spot, shown) {
+    return if bears(spot, shown.board) { glyph == '·' } else { glyph is ' ' | '~' }
+  }
+
+  style.color == picture.gold
+    and if bears(spot, shown.board) {
+      glyph == '•'
+    } else {
+      every disc in shown.board.discs {
+        if is_at_hand(disc, shown) { glyph == stroke_between(disc.at, spot) }
+      }
+    }
+}
+
+// The last two are the diagonals that look like \ and /.
+spec fn stroke_between(from: Spot, to: Spot) -> Char {
+  if from.x == to.x { return '│' }
+  if from.y == to.y { return '─' }
+  if (from.x < to.x) == (from.y < to.y) { '\u{2572}' } else { '\u{2571}' }
 }
 
 spec fn is_at_risk(spot: Spot, shown: Visit) -> Bool {
