@@ -1,8 +1,7 @@
 # Notes
 
 ## Open questions about the spec
-- **Should a gold aiming mark show whether its tile bears weight?** It's the same over a floor as
-  over open water, and replaces the dot. Without color it looks much like a dot too.
+None.
 
 ## Rules that must always hold
 1. A floor is there exactly when three or four notches point along all of its edges, and nothing
@@ -20,6 +19,8 @@
 10. `q` never loses my progress unless I say yes, and saying no changes nothing.
 11. Every step, turn, undo and restart that I key in during play is carried out by the rules,
     however long I've played.
+12. An empty tile has a dot, gray or gold, exactly when it will bear me, unless a refusal's cross is
+    there.
 
 ## Other rules
 - A pillar or another disc that stands on an edge interrupts it. The player doesn't, and nor do

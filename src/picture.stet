@@ -6,7 +6,7 @@ import extra/tui { Color, Frame, Style }
 import ./figures { Figure, Scale }
 import ./floor_rule
 import ./floors { Floor, Offset }
-import ./grid { Spot }
+import ./grid { Heading, Spot }
 import ./picture_rule
 import ./visit { Visit }
 
@@ -122,8 +122,13 @@ fn Scene.cell(self, column: Place, row: Place) -> (Char, Style) {
       return ('×', Style { color: coral, background: ground, bold: true })
     }
 
-    if @is_aimed_at(spot) { return ('•', Style { color: gold, background: ground }) }
-    if is_land or @is_floored(spot) { return ('·', Style { color: mist, background: ground }) }
+    bears_weight = is_land or @is_floored(spot)
+    if @lip_aimed_at(spot) is some(lip) {
+      glyph = if bears_weight { '•' } else { stroke(lip) }
+      return (glyph, Style { color: gold, background: ground })
+    }
+
+    if bears_weight { return ('·', Style { color: mist, background: ground }) }
   }
 
   if is_land or is_floor { (' ', Style { background: ground }) } else { open_water }
@@ -143,6 +148,13 @@ fn Scene.is_floored(self, spot: Spot) -> Bool {
   }
 
   @floors.any(floor => floor.covers(spot))
+}
+
+table stroke(heading: Heading) -> Char {
+  :north or :south           => '│'
+  :east or :west             => '─'
+  :north_east or :south_west => '\u{2571}'  // like /
+  :north_west or :south_east => '\u{2572}'  // like \
 }
 
 fn wave_glyph(column: Place, row: Place) -> Char {
@@ -207,15 +219,16 @@ fn Scene.is_at_risk(self, spot: Spot) -> Bool {
   @visit.refusal is some(:player_would_fall(at) | :disc_would_fall(at)) and at == spot
 }
 
-// Returns whether the disc at hand points at this tile. Once it's a corner it needs no aiming, and
-// marks along its lips would outline the floor.
-fn Scene.is_aimed_at(self, spot: Spot) -> Bool {
-  claim result == picture_rule.is_aimed_at(spot, @visit)
+// Returns the lip of the disc at hand that points at this tile. Once the disc is a corner it needs
+// no aiming, and marks along its lips would outline the floor.
+fn Scene.lip_aimed_at(self, spot: Spot) -> Heading? {
+  claim (result is not none) == picture_rule.is_aimed_at(spot, @visit)
+  claim if result is some(lip) { picture_rule.is_stroke_toward(stroke(lip), spot, @visit) }
 
   discs = @visit.board.discs
   pillars = @visit.board.ground.pillars
-  disc = discs[@visit.disc_at_hand() else return false]
+  disc = discs[@visit.disc_at_hand() else return none]
+  if floors.floor_from(disc, discs, pillars) is not none { return none }
   lips = [disc.first_lip, disc.second_lip()]
-  floors.floor_from(disc, discs, pillars) is none
-    and lips.any(lip => floors.is_in_sight(disc.at, lip, spot, discs, pillars))
+  lips.first_where(lip => floors.is_in_sight(disc.at, lip, spot, discs, pillars))
 }

@@ -22,12 +22,21 @@ test "a floor hides the waves, and its tiles get the same dot as land" {
 }
 
 test "the disc at hand shows where it points, until it's a corner" {
-  expect mark(painted(0, "s e e+"), 4, 4) == '•' and mark(painted(0, "s e e+"), 2, 4) == '•'
-  expect not painted(0, "s e e+ e+").text().contains("•")
+  aiming = painted(0, "s e e+")
+  expect mark(aiming, 4, 4) == '\u{2571}' and mark(aiming, 2, 4) == '•'
+  mark_glyph = each("•", "│", "─", "\u{2571}", "\u{2572}")
+  expect not painted(0, "s e e+ e+").text().contains(mark_glyph)
 }
 
 test "a refusal marks the tile where something would sink" {
   expect mark(painted(0, "w"), 0, 4) == '×'
+}
+
+test "a refusal's cross takes the place of a stroke" {
+  var shown = Visit.new(notation.parse_map("V2 ~~\n@@ ~~\n[]"))
+  expect Seen.new(shown, 3).mark(Spot { x: 1, y: 1 }) == '\u{2572}'
+  shown.step(:east)
+  expect Seen.new(shown, 3).mark(Spot { x: 1, y: 1 }) == '×'
 }
 
 // A painted frame, read back as a player would see it.

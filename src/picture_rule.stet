@@ -43,13 +43,14 @@ pub spec fn is_marked_by(cell: (Char, Style), spot: Spot, shown: Visit) -> Bool 
   }
 
   style.color == picture.gold
-    and if bears(spot, shown.board) {
-      glyph == '•'
-    } else {
-      every disc in shown.board.discs {
-        if is_at_hand(disc, shown) { glyph == stroke_between(disc.at, spot) }
-      }
-    }
+    and if bears(spot, shown.board) { glyph == '•' } else { is_stroke_toward(glyph, spot, shown) }
+}
+
+// The stroke lies along the line from the disc at hand to the tile.
+pub spec fn is_stroke_toward(glyph: Char, spot: Spot, shown: Visit) -> Bool {
+  every disc in shown.board.discs {
+    if is_at_hand(disc, shown) { glyph == stroke_between(disc.at, spot) }
+  }
 }
 
 // The last two are the diagonals that look like \ and /.

@@ -55,7 +55,8 @@ const all_keys: List<Hint> = [
 
 const rules = "Reach the green door. A triangle or rectangle bears weight when each corner's notch "
   + "points along both of its edges, and no pillar or disc stands on an edge. Any move that would "
-  + "leave you or a disc over open water is refused."
+  + "leave you or a disc over open water is refused. A dot will bear you, and a stroke won't. Gold "
+  + "ones show where the gold disc points."
 
 table explanation(refusal: Refusal) -> Str {
   :blocked              => "Something is in the way."

@@ -287,6 +287,13 @@ test "the help gives the rules and every key, and takes no moves" {
   expect screen_after("?").contains("refused.") and screen_after("?kl?") == screen_after("")
 }
 
+test "the help says what dots and strokes mean, and all of it fits in the smallest window" {
+  var player = Player.new(each((80, 24), (52, 17)))
+  help = player.press("?").words().list().join(" ")
+  expect help.contains("A dot will bear you, and a stroke won't.") and help.contains(rules)
+  expect help.contains("g choose a gallery") and help.contains("q quit")
+}
+
 // Lets the replay's timer fire this many times.
 fn Player.wait(edit self, beats: Int) -> Text {
   for _ in 1..beats {
