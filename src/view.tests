@@ -1,5 +1,6 @@
 import ./board { Move }
 import ./grid { Spot }
+import ./inked
 
 const first_solution = "jlxxklllllllllk"
 
@@ -44,6 +45,22 @@ test "each gallery opens with its title and its whole lesson" {
   expect screen.contains(player.app.gallery().title)
     and screen.contains(player.app.gallery().lesson)
   expect screen.contains("q quit") and not screen.contains("…")
+}
+
+test "the neighboring discs in the last two galleries don't touch" {
+  (size, scale, corner) = each(((80, 24), 3, (1, 1)), ((160, 48), 6, (2, 2)))
+  (index, a, b) = each(
+    (10, Spot { x: 2, y: 1 }, Spot { x: 1, y: 1 }),
+    (10, Spot { x: 2, y: 1 }, Spot { x: 2, y: 2 }),
+    (11, Spot { x: 6, y: 5 }, Spot { x: 6, y: 6 }),
+  )
+
+  var player = Player.new(size)
+  player.app.open(index)
+  screen = player.press("")
+  first = inked.points(screen, corner, a, scale)
+  second = inked.points(screen, corner, b, scale)
+  expect first.size > 0 and second.size > 0 and not inked.touches(first, second)
 }
 
 test "the arrows do what h, j, k and l do" {
