@@ -45,5 +45,7 @@ None.
   the list if none is left. Steps and turns do nothing there.
 - The list shows the fewest moves in which each gallery was crossed. Watching a replay doesn't
   count, and leaves the player's own position alone.
+- In a window of 80 by 24 or more, background shows between any two discs. In a smaller one they may
+  touch, since a disc there needs its whole tile to show its notch.
 - Below 80 columns the lines of text may be cut short, and below 52 by 17 the game asks for a larger
   window. The keys still work meanwhile.

@@ -15,8 +15,8 @@ fn disc(notch: Notch, first_lip: Heading) -> Figure {
   :disc(Disc { at: Spot { x: 0, y: 0 }, notch, first_lip })
 }
 
-expect drawing(disc(:wide, :north), 3) == ["▗▟█   ", "███▄▄▄", "▝▜██▛▘"]
-expect drawing(disc(:narrow, :east), 3) == ["▗▟██▙▖", "███▛▀▀", "▝▜██▌ "]
+expect drawing(disc(:wide, :north), 3) == [" ▄▆   ", "▐██▄▄▖", "▝▜██▛▘"]
+expect drawing(disc(:narrow, :east), 3) == [" ▄▆▆▄ ", "▐██▛▀▘", "▝▜██▌ "]
 
 test "at every scale, no two notches or other figures look alike" {
   scale = each(2..=8)
@@ -26,31 +26,6 @@ test "at every scale, no two notches or other figures look alike" {
   }
 
   expect Set.of(figures.map(figure => drawing(figure, scale))).size == figures.size
-}
-
-// Returns the way from the middle of a tile to where ink is missing, which is away from its bulk.
-fn way_to_gap(figure: Figure, scale: Scale) -> (Int, Int) {
-  var east = 0, south = 0
-  for row, line in drawing(figure, scale) {
-    for column, glyph in line.char_list() {
-      block = blocks.first_where(block => block.glyph == glyph) else panic("it's drawn in blocks")
-      for sample in 0..32 {
-        if ((block.ink >> (31 - sample)) & 1) == 1 {
-          east -= 2 * (4 * column + sample % 4) + 1 - 8 * scale
-          south -= 2 * (8 * row + sample / 4) + 1 - 8 * scale
-        }
-      }
-    }
-  }
-
-  (east, south)
-}
-
-test "at every scale, a disc's gap is drawn between its lips" {
-  drawn = Disc { at: Spot { x: 0, y: 0 }, notch: each(Notch.all), first_lip: each(Heading.all) }
-  (east, south) = way_to_gap(:disc(drawn), each(2..=8))
-  (first, second) = (drawn.first_lip, drawn.second_lip())
-  expect first.dx * south > first.dy * east and second.dx * south < second.dy * east
 }
 
 fn ink_of(figure: Figure, scale: Scale) -> Set<Point> {
@@ -65,6 +40,24 @@ fn ink_of_any_disc(scale: Scale) -> Set<Point> {
   }
 
   points
+}
+
+// Returns the way from the middle of a tile to where a disc's ink is missing.
+fn way_to_gap(figure: Figure, scale: Scale) -> (Int, Int) {
+  var east = 0, south = 0
+  for (x, y) in ink_of_any_disc(scale).difference(ink_of(figure, scale)) {
+    east += 2 * x + 1 - 8 * scale
+    south += 2 * y + 1 - 8 * scale
+  }
+
+  (east, south)
+}
+
+test "at every scale, a disc's gap is drawn between its lips" {
+  drawn = Disc { at: Spot { x: 0, y: 0 }, notch: each(Notch.all), first_lip: each(Heading.all) }
+  (east, south) = way_to_gap(:disc(drawn), each(2..=8))
+  (first, second) = (drawn.first_lip, drawn.second_lip())
+  expect first.dx * south > first.dy * east and second.dx * south < second.dy * east
 }
 
 // A window of 80 by 24 has a scale of 3.
@@ -95,10 +88,13 @@ test "from a scale of 3 up, a disc is round and nearly fills its tile" {
   }
 }
 
-test "from a scale of 3 up, every wide notch is half as large again as any narrow one" {
+test "from a scale of 3 up, a wide notch is larger than any narrow one, and far larger if they overlap" {
   scale = each(3..=8)
   whole = ink_of_any_disc(scale).size
   narrow = Heading.all.map(lip => whole - ink_of(disc(:narrow, lip), scale).size)
   wide = Heading.all.map(lip => whole - ink_of(disc(:wide, lip), scale).size)
-  expect narrow.all(small => small > 0 and wide.all(large => 2 * large >= 3 * small))
+  expect narrow.all(small => small > 0 and wide.all(large => large > small))
+  for lip, large in wide {
+    expect 2 * large >= 3 * max(narrow[lip], narrow[(lip + 1) % 8])
+  }
 }
