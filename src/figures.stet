@@ -40,7 +40,7 @@ const door_stencil: Stencil = [
 fn has_room_between_discs(scale: Scale) -> Bool { scale >= 3 }
 
 // Where there's room, a disc leaves half a column clear on each side and a quarter of a row above.
-// It can't leave a strip below, since no block character does.
+// The gap is above because no block character leaves so thin a strip below.
 fn is_in_disc(x: Int, y: Int, scale: Scale) -> Bool {
   require -8 * scale < x < 8 * scale, -8 * scale < y < 8 * scale
 
