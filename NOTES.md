@@ -21,6 +21,11 @@ None.
     however long I've played.
 12. An empty tile has a dot, gray or gold, exactly when it will bear me, unless a refusal's cross is
     there.
+13. Closing and reopening the game changes no position, count or best, and undo goes back through
+    the same positions as it would have.
+14. Whatever the save holds, the game starts, and gives me only positions and bests that legal moves
+    can reach.
+15. No crash, failed write, bad save or second game destroys progress that was saved.
 
 ## Other rules
 - A pillar or another disc that stands on an edge interrupts it. The player doesn't, and nor do
@@ -36,16 +41,41 @@ None.
 - Stepping aside, switching discs, undo and restart let go of a held disc. Pushing it doesn't.
 - Steps and turns count as moves. Holding, switching discs and refused moves don't.
 - A restart can be undone.
-- Every gallery is open from the start, and is found as it was left. Nothing is saved on quitting.
-- `q` asks first if any gallery has been crossed or has anything to undo. The question takes the
-  place of the line of keys, on any screen and in any window, and a replay stands still meanwhile.
+- Every gallery is open from the start, and is found as it was left.
+- `q` saves and quits at once. It asks first only if it can't save, and some position, undo history
+  or best differs from what this game last loaded or saved. The question takes the place of the line
+  of keys, on any screen and in any window, and a replay stands still meanwhile.
 - `y` or `Y` then quits, with status 0. Any other key, even Ctrl-Z, only takes the question away. A
   paste isn't a key, and is ignored. Ctrl-C and signals end the game without asking.
 - At the door, Enter opens the next gallery that hasn't been crossed, going round after the last, or
   the list if none is left. Steps and turns do nothing there.
 - The list shows the fewest moves in which each gallery was crossed. Watching a replay doesn't
-  count, and leaves the player's own position alone.
+  count, and leaves the player's own position alone. An uncrossed gallery whose count is above 0
+  says "3 moves so far".
+- While no disc is beside the player, the line of keys offers restart, solution and galleries in
+  place of turn, hold and switch.
 - In a window of 80 by 24 or more, background shows between any two discs. In a smaller one they may
   touch, since a disc there needs its whole tile to show its notch.
 - Below 80 columns the lines of text may be cut short, and below 52 by 17 the game asks for a larger
   window. The keys still work meanwhile.
+
+## Saving
+- The save holds which gallery is open, and each gallery's position, count, best and all that undo
+  can take back, restarts included. A replay's moves are never saved.
+- The game reopens in that gallery, in play or at its door. In every gallery nothing is held, no
+  refusal shows, and the gold disc is the first beside the player, clockwise from north.
+- The game makes its folder, and writes nowhere else. `--help`, a start without a terminal and the
+  tests leave the save alone.
+- A change is saved within a second, and before the game ends by `q`, Ctrl-C, SIGINT, SIGTERM or
+  SIGHUP. With 20,000 moves to undo, the game opens within two seconds.
+- When it can't save, play goes on, and the top line of every screen says "not saved" in red. A
+  failed write is tried again at the next change and on ending, and success clears the warning.
+- A game that can't reach its save at the start, or has neither variable, starts afresh. A second
+  game on the same folder opens with the saved progress. Neither ever writes, and both say "not
+  saved" throughout. A killed game doesn't hold up the next.
+- Galleries are matched by title. One is restored only if legal moves from today's start give its
+  position, its undo history and a crossing in its best count. Otherwise it alone starts afresh,
+  with no best. If the save is junk, empty or cut short, they all do.
+- Whenever anything is dropped, the old save is kept unchanged under a new name, never over an
+  earlier one, and the status line says so until the first key. If it can't be kept, the game never
+  writes.
