@@ -26,7 +26,17 @@ const step_keys: List<(Key, Side)> = [
 // A key, and what it does.
 type Hint = (Str, Str)
 
-const playing_hints: List<Hint> = [
+const walking_hints: List<Hint> = [
+  ("←↑↓→", "move"),
+  ("u", "undo"),
+  ("r", "restart"),
+  ("s", "solution"),
+  ("g", "galleries"),
+  ("?", "help"),
+  ("q", "quit"),
+]
+
+const disc_hints: List<Hint> = [
   ("←↑↓→", "move"),
   ("z x", "turn"),
   ("space", "hold"),
@@ -141,7 +151,8 @@ fn play_screen(edit app: App) {
   title_line(app, app.visit().move_count.with_noun("move", "moves"))
   islands(app.visit())
   status_line(app)
-  hint_line(if is_crossed { crossed_hints } else { playing_hints })
+  has_disc = app.visit().hand is not none
+  hint_line(if is_crossed { crossed_hints } else if has_disc { disc_hints } else { walking_hints })
 
   if is_crossed {
     if ui.is_pressed(:enter) { app.go_on() }

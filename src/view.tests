@@ -75,6 +75,17 @@ test "the disc at hand is described, and can be turned both ways and hauled" {
   expect screen_after("jl h").contains("You hold a wide disc to your east")
 }
 
+test "the line of keys offers restart, solution and galleries while no disc is beside the player" {
+  (keys, hints) = each(
+    ("", "←↑↓→ move  u undo  r restart  s solution  g galleries  ? help  q quit"),
+    ("jl", "←↑↓→ move  z x turn  space hold  tab switch  u undo  ? help  q quit"),
+    ("jlh", "←↑↓→ move  u undo  r restart  s solution  g galleries  ? help  q quit"),
+    (first_solution, "enter go on  r play again  g galleries  q quit"),
+  )
+
+  expect screen_after(keys).lines().last()?.trim() == hints
+}
+
 // These are the box-drawing diagonals that look like / and \.
 const rising = '\u{2571}'
 const falling = '\u{2572}'
