@@ -1,7 +1,7 @@
 // What the screen shows, and what each key does.
 import extra/term_ui as ui
 import extra/tui { Color, Key, Run, Style }
-import ./app { App, GalleryIndex }
+import ./app { App, GalleryIndex, Progress }
 import ./board { Refusal }
 import ./galleries
 import ./grid { Side }
@@ -244,9 +244,8 @@ fn gallery_list(edit app: App, selected: GalleryIndex) {
   count = galleries.all.size
   page(() => {
     moved = ui.list("galleries", count, selected, height: :at_most(count), index => {
-      record = if app.progress[index].best is some(best) { "crossed in {best} moves" } else { "" }
       number = "{index + 1}".pad_start(3)
-      ui.label("{number}  {galleries.all[index].title.pad_end(30)}{record}")
+      ui.label("{number}  {galleries.all[index].title.pad_end(30)}{standing(app.progress[index])}")
     })
 
     app.screen = :choosing(moved)
@@ -258,6 +257,12 @@ fn gallery_list(edit app: App, selected: GalleryIndex) {
   if ui.is_pressed(:char('j')) { app.screen = :choosing(min(selected + 1, count - 1)) }
   if ui.is_pressed(:enter) { app.open(selected) }
   if ui.is_pressed(:escape) or ui.is_pressed(:char('g')) { app.screen = :playing }
+}
+
+fn standing(progress: Progress) -> Text {
+  if progress.best is some(best) { return "crossed in {best} moves" }
+  moves = progress.visit.move_count
+  if moves > 0 { "{moves.with_noun("move", "moves")} so far" } else { "" }
 }
 
 // Centers the content below the game's name.

@@ -310,6 +310,19 @@ test "any gallery can be chosen, and each is found as it was left" {
   expect screen_after(first_solution + "g").contains("crossed in 15 moves")
 }
 
+test "the list says how far an uncrossed gallery has got" {
+  (keys, expected) = each(
+    ("", ""),
+    ("k", "1 move so far"),
+    ("klk", "3 moves so far"),
+    ("klkr", ""),
+    (first_solution + "rk", "crossed in 15 moves"),
+  )
+
+  line = screen_after(keys + "g").lines().first_where(row => row.contains("Three Notches"))
+  expect line?.cut_text("Three Notches").1?.trim() == expected
+}
+
 test "the help gives the rules and every key, and takes no moves" {
   expect all_keys.all(((_, action)) => screen_after("?").contains(action))
   expect screen_after("?").contains("refused.") and screen_after("?kl?") == screen_after("")
