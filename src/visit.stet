@@ -10,8 +10,9 @@ pub type Action = step(Side) | turn(Spin) | hold_or_let_go | choose_next_disc | 
 pub type Visit {
   pub readonly board: Board,
   pub readonly move_count: Size = 0,
-  // The earlier boards, each with its move count.
-  pub readonly past: List<(Board, Size)> = [],
+  // The earlier boards, each with its move count. They're shared, since term_ui copies the whole
+  // game at every key.
+  pub readonly past: List<(Frozen<Board>, Size)> = [],
   // The side of the disc that would be turned or held.
   pub readonly hand: Side? = none,
   pub readonly is_holding: Bool = false,
@@ -27,7 +28,7 @@ pub type Visit {
   // The count is 0 only at the start, and can't exceed the steps that undo can take back.
   claim @move_count <= @past.size and if @move_count == 0 { @board == visit_rule.start_of(self) }
   claim every index, (earlier, count) in @past {
-    count <= index and if count == 0 { earlier == visit_rule.start_of(self) }
+    count <= index and if count == 0 { earlier.value == visit_rule.start_of(self) }
   }
 
   claim every method { visit_rule.start_of(self) == visit_rule.start_of(old self) }
@@ -64,7 +65,7 @@ pub fn Visit.play(edit self, move: Move) {
     return
   }
 
-  @past.push((replace(edit @board, next), @move_count))
+  @past.push((Frozen.of(replace(edit @board, next)), @move_count))
   @move_count += 1
   @refusal = none
   @is_holding = move is :haul(_) or (@is_holding and @hand == move.disc_side())
@@ -102,7 +103,7 @@ pub fn Visit.choose_next_disc(edit self) {
 pub fn Visit.undo(edit self) {
   claim visit_rule.undoes(old self, self)
 
-  if @past.pop() is some(previous) { (@board, @move_count) = previous }
+  if @past.pop() is some((earlier, count)) { (@board, @move_count) = (earlier.value, count) }
   @hand = first_in_reach(@board, @hand else :north)
   (@is_holding, @refusal) = (false, none)
 }
@@ -113,7 +114,7 @@ pub fn Visit.restart(edit self) {
 
   if @move_count > 0 {
     (start, _) = @past[0]
-    @past.push((replace(edit @board, start), @move_count))
+    @past.push((Frozen.of(replace(edit @board, start.value)), @move_count))
     @move_count = 0
   }
 

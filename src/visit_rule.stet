@@ -98,7 +98,7 @@ pub spec fn undoes(before: Visit, after: Visit) -> Bool {
     and if before.past.is_empty() {
       keeps_position(before, after)
     } else {
-      before.past == after.past + [(after.board, after.move_count)]
+      before.past == after.past + [(Frozen.of(after.board), after.move_count)]
     }
 }
 
@@ -115,11 +115,11 @@ pub spec fn restarts(before: Visit, after: Visit) -> Bool {
 }
 
 pub spec fn start_of(visit: Visit) -> Board {
-  if visit.past.first() is some((first, _)) { first } else { visit.board }
+  if visit.past.first() is some((first, _)) { first.value } else { visit.board }
 }
 
 spec fn remembers(before: Visit, after: Visit) -> Bool {
-  after.past == before.past + [(before.board, before.move_count)]
+  after.past == before.past + [(Frozen.of(before.board), before.move_count)]
 }
 
 // Whatever was remembered, one undo brings back the board, the count and the history.
