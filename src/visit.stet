@@ -7,12 +7,17 @@ import ./visit_rule
 // What a key can ask for during play.
 pub type Action = step(Side) | turn(Spin) | hold_or_let_go | choose_next_disc | undo | restart
 
+// What one undo takes back.
+pub type Change = move(Move) | restart
+
 pub type Visit {
   pub readonly board: Board,
   pub readonly move_count: Size = 0,
   // The earlier boards, each with its move count. They're shared, since term_ui copies the whole
   // game at every key.
   pub readonly past: List<(Frozen<Board>, Size)> = [],
+  // What was done to each of those boards.
+  pub readonly history: List<Change> = [],
   // The side of the disc that would be turned or held.
   pub readonly hand: Side? = none,
   pub readonly is_holding: Bool = false,
@@ -24,6 +29,8 @@ pub type Visit {
     some(side) => visit_rule.has_disc(@board, side)
     none => not @is_holding and every side: Side { not visit_rule.has_disc(@board, side) }
   }
+
+  claim @history.size == @past.size
 
   // The count is 0 only at the start, and can't exceed the steps that undo can take back.
   claim @move_count <= @past.size and if @move_count == 0 { @board == visit_rule.start_of(self) }
@@ -38,6 +45,29 @@ pub fn Visit.new(take start: Board) -> Visit {
   claim visit_rule.reaches_from(:north, result) and not result.is_holding and result.refusal is none
 
   Visit { hand: first_in_reach(start, :north), board: start }
+}
+
+// Plays a history again, and leaves the player's hands free. Returns none unless a player could
+// have made each of its changes.
+pub fn Visit.resume(take start: Board, history: [Change]) -> Visit? {
+  var resumed = Visit.new(start)
+  for change in history {
+    match change {
+      :move(move) => {
+        if resumed.board.is_solved() { return none }
+        resumed.play(move)
+        if resumed.refusal is not none { return none }
+      }
+      :restart => {
+        if resumed.move_count == 0 { return none }
+        resumed.restart()
+      }
+    }
+  }
+
+  resumed.hand = first_in_reach(resumed.board, :north)
+  resumed.is_holding = false
+  resumed
 }
 
 // Returns the index of the disc at hand.
@@ -66,6 +96,7 @@ pub fn Visit.play(edit self, move: Move) {
   }
 
   @past.push((Frozen.of(replace(edit @board, next)), @move_count))
+  @history.push(:move(move))
   @move_count += 1
   @refusal = none
   @is_holding = move is :haul(_) or (@is_holding and @hand == move.disc_side())
@@ -104,6 +135,7 @@ pub fn Visit.undo(edit self) {
   claim visit_rule.undoes(old self, self)
 
   if @past.pop() is some((earlier, count)) { (@board, @move_count) = (earlier.value, count) }
+  _ = @history.pop()
   @hand = first_in_reach(@board, @hand else :north)
   (@is_holding, @refusal) = (false, none)
 }
@@ -115,6 +147,7 @@ pub fn Visit.restart(edit self) {
   if @move_count > 0 {
     (start, _) = @past[0]
     @past.push((Frozen.of(replace(edit @board, start.value)), @move_count))
+    @history.push(:restart)
     @move_count = 0
   }
 

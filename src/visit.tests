@@ -89,20 +89,55 @@ test "undo and restart let go of a held disc, and clear a refusal" {
   expect visit.board == parse_map("V0 .. @@ ## []")
 }
 
-test "the hand is on a disc whenever one is in reach" (actions: List<Action>) {
-  var visit = Visit.new(parse_map(".. .. V0 ..\n.. L0 @@ ..\n.. .. V0 ..\n[] .. .. .."))
-  for action in actions {
-    match action {
-      :step(side) => visit.step(side)
-      :turn(spin) => visit.turn(spin)
-      :hold_or_let_go => visit.hold_or_let_go()
-      :choose_next_disc => visit.choose_next_disc()
-      :undo => visit.undo()
-      :restart => visit.restart()
-    }
+const among_discs = ".. .. V0 ..\n.. L0 @@ ..\n.. .. V0 ..\n[] .. .. .."
 
+fn Visit.act(edit self, action: Action) {
+  match action {
+    :step(side) => @step(side)
+    :turn(spin) => @turn(spin)
+    :hold_or_let_go => @hold_or_let_go()
+    :choose_next_disc => @choose_next_disc()
+    :undo => @undo()
+    :restart => @restart()
+  }
+}
+
+test "the hand is on a disc whenever one is in reach" (actions: List<Action>) {
+  var visit = Visit.new(parse_map(among_discs))
+  for action in actions {
+    visit.act(action)
     is_in_reach = Side.all.any(side => visit.board.disc_beside(side) is not none)
     expect (visit.disc_at_hand() is not none) == is_in_reach
     expect is_in_reach or not visit.is_holding
   }
+}
+
+test "a visit is resumed from its history with all that undo can take back" (
+  actions: List<Action>,
+) {
+  start = parse_map(among_discs)
+  var visit = Visit.new(start)
+  for action in actions {
+    if not visit.board.is_solved() { visit.act(action) }
+  }
+
+  resumed = Visit.resume(start, visit.history) else panic("it was refused")
+  expect resumed.board == visit.board and resumed.move_count == visit.move_count
+  expect resumed.past == visit.past and resumed.history == visit.history
+}
+
+test "a resumed visit holds nothing, and has the first disc clockwise from north at hand" {
+  start = parse_map(".. .. .. L0\n[] V0 @@ ..")
+  resumed = Visit.resume(start, [:move(:haul(:east))]) else panic("it was refused")
+  expect resumed.board == parse_map(".. .. .. L0\n[] .. V0 @@")
+  expect resumed.hand == :north and not resumed.is_holding and resumed.refusal is none
+}
+
+test "a history that no player could have made isn't resumed" {
+  east = Change.move(:walk(:east))
+  start = parse_map("@@ [] ..")
+  expect Visit.resume(start, [east, :restart, east]) is not none
+  expect Visit.resume(start, [:move(:walk(:south))]) is none
+  expect Visit.resume(start, [east, east]) is none  // The gallery ends at the door.
+  expect Visit.resume(start, [east, :restart, :restart]) is none
 }

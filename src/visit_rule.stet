@@ -2,7 +2,7 @@
 import ./board { Board, Move }
 import ./grid { Side }
 import ./move_rule
-import ./visit { Action, Visit }
+import ./visit { Action, Change, Visit }
 
 // Says what each action has to do to a visit.
 pub spec fn carries_out(action: Action, before: Visit, after: Visit) -> Bool {
@@ -43,7 +43,7 @@ spec fn makes(before: Visit, move: Move, after: Visit) -> Bool {
     and after.board.ground == before.board.ground
     and move_rule.leads_to(before.board, move, after.board.discs, after.board.player)
     and after.move_count == before.move_count + 1
-    and remembers(before, after)
+    and remembers(before, :move(move), after)
     and reaches_from(side_acted_on(move), after)
     and after.is_holding == keeps_hold(before, move)
 }
@@ -78,6 +78,7 @@ spec fn keeps_position(before: Visit, after: Visit) -> Bool {
   after.board == before.board
     and after.move_count == before.move_count
     and after.past == before.past
+    and after.history == before.history
 }
 
 spec fn changes_hold(before: Visit, after: Visit) -> Bool {
@@ -99,6 +100,7 @@ pub spec fn undoes(before: Visit, after: Visit) -> Bool {
       keeps_position(before, after)
     } else {
       before.past == after.past + [(Frozen.of(after.board), after.move_count)]
+        and after.history == before.history[..before.history.size - 1]
     }
 }
 
@@ -110,7 +112,7 @@ pub spec fn restarts(before: Visit, after: Visit) -> Bool {
     and if before.move_count == 0 {
       keeps_position(before, after)
     } else {
-      remembers(before, after)
+      remembers(before, :restart, after)
     }
 }
 
@@ -118,13 +120,19 @@ pub spec fn start_of(visit: Visit) -> Board {
   if visit.past.first() is some((first, _)) { first.value } else { visit.board }
 }
 
-spec fn remembers(before: Visit, after: Visit) -> Bool {
+spec fn remembers(before: Visit, change: Change, after: Visit) -> Bool {
   after.past == before.past + [(Frozen.of(before.board), before.move_count)]
+    and after.history == before.history + [change]
 }
 
 // Whatever was remembered, one undo brings back the board, the count and the history.
-pub proof fn undo_takes_back_a_move_or_a_restart(before: Visit, changed: Visit, undone: Visit) {
-  require remembers(before, changed), undoes(changed, undone)
+pub proof fn undo_takes_back_a_move_or_a_restart(
+  before: Visit,
+  change: Change,
+  changed: Visit,
+  undone: Visit,
+) {
+  require remembers(before, change, changed), undoes(changed, undone)
   claim keeps_position(before, undone)
 }
 
