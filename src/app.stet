@@ -2,14 +2,12 @@
 must not panic
 
 import ./galleries { Gallery }
+import ./progress { Progress }
 import ./replay { Replay }
 import ./visit { Action, Visit }
 import ./visit_rule
 
 pub type GalleryIndex = Int where 0 <= it < galleries.all.size
-
-// `best` is the fewest moves in which the player has reached the door.
-pub data Progress { visit: Visit, best: Size? = none }
 
 pub type Screen = playing | help | choosing(selected: GalleryIndex) | watching(Replay)
 
@@ -34,7 +32,7 @@ pub fn App.new() -> App {
     progress.best is none and progress.visit == Visit.new(galleries.all[index].start)
   }
 
-  App { progress: galleries.all.map(gallery => Progress { visit: Visit.new(gallery.start) }) }
+  App { progress: galleries.all.map(gallery => Progress.new(gallery.start)) }
 }
 
 pub fn App.gallery(self) -> read Gallery { galleries.all[@current] }
@@ -63,18 +61,7 @@ pub fn App.act(edit self, action: Action) {
 
   claim @progress[@current].best == best_after(@visit(), (old @progress)[@current].best)
 
-  edit progress = @progress[@current]
-  match action {
-    :step(side) => progress.visit.step(side)
-    :turn(spin) => progress.visit.turn(spin)
-    :hold_or_let_go => progress.visit.hold_or_let_go()
-    :choose_next_disc => progress.visit.choose_next_disc()
-    :undo => progress.visit.undo()
-    :restart => progress.visit.restart()
-  }
-
-  moves = progress.visit.move_count
-  if progress.visit.board.is_solved() { progress.best = min(progress.best else moves, moves) }
+  @progress[@current].act(action)
 }
 
 spec fn best_after(played: Visit, earlier: Size?) -> Size? {

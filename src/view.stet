@@ -1,12 +1,13 @@
 // What the screen shows, and what each key does.
 import extra/term_ui as ui
 import extra/tui { Color, Key, Run, Style }
-import ./app { App, GalleryIndex, Progress }
+import ./app { App, GalleryIndex }
 import ./board { Refusal }
 import ./galleries
 import ./grid { Side }
 import ./key_rule
 import ./picture
+import ./progress { Progress }
 import ./replay { Replay }
 import ./visit { Visit }
 

@@ -70,6 +70,12 @@ pub fn Visit.resume(take start: Board, history: [Change]) -> Visit? {
   resumed
 }
 
+pub fn Visit.start(self) -> read Board {
+  claim result == visit_rule.start_of(self)
+
+  if @past.is_empty() { @board } else { @past[0].0.value }
+}
+
 // Returns the index of the disc at hand.
 pub fn Visit.disc_at_hand(self) -> Size? {
   claim (result is none) == (@hand is none)

@@ -1,0 +1,76 @@
+// How far the player has got in one gallery, and the record from which that can be restored.
+import ./board { Board }
+import ./floors { Disc }
+import ./grid { Spot }
+import ./visit { Action, Change, Visit }
+import ./visit_rule
+
+pub type Progress {
+  pub readonly visit: Visit,
+  // The fewest moves in which the player has reached the door.
+  pub readonly best: Size? = none,
+  // Those moves. Undo may take them out of the visit, and a saved best has to be shown to be real.
+  pub readonly best_route: List<Change> = [],
+}
+
+// A record holds moves and not positions, so that it can't describe one that's out of reach.
+// `player` and `discs` are where the moves began, since from elsewhere they'd lead somewhere else.
+pub data Record {
+  player: Spot,
+  discs: List<Disc>,
+  history: List<Change>,
+  best: Size?,
+  best_route: List<Change>,
+}
+
+pub fn Progress.new(take start: Board) -> Progress { Progress { visit: Visit.new(start) } }
+
+// Changes the visit, and records it if the player is then at the door.
+pub fn Progress.act(edit self, action: Action) {
+  claim terminates
+  claim visit_rule.carries_out(action, old @visit, @visit)
+
+  match action {
+    :step(side) => @visit.step(side)
+    :turn(spin) => @visit.turn(spin)
+    :hold_or_let_go => @visit.hold_or_let_go()
+    :choose_next_disc => @visit.choose_next_disc()
+    :undo => @visit.undo()
+    :restart => @visit.restart()
+  }
+
+  if beats(@visit, @best) {
+    @best = @visit.move_count
+    @best_route = copy @visit.history.last_items(@visit.move_count)
+  }
+}
+
+fn beats(played: Visit, best: Size?) -> Bool {
+  played.board.is_solved() and not (best is some(moves) and moves <= played.move_count)
+}
+
+// Returns none if there's nothing to keep.
+pub fn Progress.record(self) -> Record? {
+  if @best is none and @visit.history.is_empty() { return none }
+  start = @visit.start()
+  Record {
+    player: start.player,
+    discs: start.discs,
+    history: @visit.history,
+    best: @best,
+    best_route: @best_route,
+  }
+}
+
+// Returns none unless legal moves from this start give all that the record holds.
+pub fn Progress.restore(start: Board, record: Record) -> Progress? {
+  if record.player != start.player or record.discs != start.discs { return none }
+  if record.best is some(best) {
+    crossing = try Visit.resume(start, record.best_route)
+    if not crossing.board.is_solved() or crossing.move_count != best { return none }
+  }
+
+  resumed = try Visit.resume(start, record.history)
+  if beats(resumed, record.best) { return none }  // The door has been moved under the player.
+  Progress { visit: resumed, best: record.best, best_route: record.best_route }
+}
