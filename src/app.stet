@@ -2,8 +2,9 @@
 must not panic
 
 import ./galleries { Gallery }
-import ./progress { Progress }
+import ./progress { Progress, Record }
 import ./replay { Replay }
+import ./save { Save }
 import ./visit { Action, Visit }
 import ./visit_rule
 
@@ -33,6 +34,23 @@ pub fn App.new() -> App {
   }
 
   App { progress: galleries.all.map(gallery => Progress.new(gallery.start)) }
+}
+
+// If anything had to be dropped, the result's `to_save()` differs from `saved`.
+pub fn App.restore(saved: Save) -> App {
+  App {
+    progress: galleries.all.map(gallery => saved.progress_in(gallery)),
+    current: galleries.all.find_where(gallery => gallery.title == saved.open) else 0,
+  }
+}
+
+pub fn App.to_save(self) -> Save {
+  var records = Map<Text, Record>()
+  for index, progress in @progress {
+    if progress.record() is some(record) { records[galleries.all[index].title] = record }
+  }
+
+  Save { open: @gallery().title, records }
 }
 
 pub fn App.gallery(self) -> read Gallery { galleries.all[@current] }

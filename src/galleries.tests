@@ -25,3 +25,7 @@ test "no door can be reached without moving or turning a disc" {
     }
   }
 }
+
+test "no two galleries share a title, since the save tells them apart by it" {
+  expect Set.of(all.map(chosen => chosen.title)).size == all.size
+}

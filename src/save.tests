@@ -1,0 +1,97 @@
+import ./app { App, GalleryIndex }
+import ./board { Board, Ground }
+import ./grid { Spot }
+import ./visit { Action }
+
+fn App.play(edit self, keys: Str) {
+  for key in keys.chars {
+    @act(match key {
+      'h' => :step(:west)
+      'j' => :step(:south)
+      'k' => :step(:north)
+      'l' => :step(:east)
+      'x' => :turn(:clockwise)
+      else => panic("{key} isn't a move")
+    })
+  }
+}
+
+// The first gallery is crossed, and the second has three moves.
+fn sample() -> App {
+  var game = App.new()
+  game.play("jlxxklllllllllk")
+  game.go_on()
+  game.play("kkl")
+  game
+}
+
+test "a game comes back from its bytes as it was" (turns: List<(GalleryIndex, List<Action>)>) {
+  var game = sample()
+  for (index, actions) in turns {
+    game.open(index)
+    for action in actions {
+      if action is :undo | :restart or not game.visit().board.is_solved() { game.act(action) }
+    }
+  }
+
+  saved = Save.decode(game.to_save().encode()) else panic("it didn't read back")
+  reopened = App.restore(saved)
+  expect reopened.current == game.current and reopened.to_save() == saved
+  for index, before in game.progress {
+    after = reopened.progress[index]
+    expect after.visit.board == before.visit.board and after.visit.past == before.visit.past
+    expect after.visit.move_count == before.visit.move_count and after.best == before.best
+  }
+}
+
+test "a save that's cut short, added to or damaged anywhere is refused" {
+  whole = sample().to_save().encode()
+  expect Save.decode("junk") is none and Save.decode(whole + [0]) is none
+  for at in 0..whole.size {
+    var damaged = copy whole
+    damaged[at] ^= 1
+    expect Save.decode(whole[..at]) is none and Save.decode(damaged) is none
+  }
+}
+
+test "no bytes crash the game, even with the right checksum" (at: u16, byte: u8) {
+  var body = bytes.encode(sample().to_save())
+  body[at % body.size] = byte
+  if Save.decode(concat([crc.crc32(0, body).be_bytes(), body])) is some(saved) {
+    expect App.restore(saved).progress.size == galleries.all.size
+  }
+}
+
+test "galleries are matched by title, whatever their order" {
+  saved = sample().to_save()
+  [second, first] = [1, 0].map(index => saved.progress_in(galleries.all[index])) else return
+  expect second.visit.move_count == 3 and second.best is none and first.best == 15
+
+  swapped = Save {
+    ..saved,
+    records: Map.of(saved.records.entry_list().reversed(), entry => (entry.key, entry.value)),
+  }
+
+  expect App.restore(swapped) == App.restore(saved) and App.restore(swapped).to_save() == swapped
+  expect App.restore(swapped).gallery().title == "Four Corners"
+}
+
+test "a gallery whose map has changed starts afresh, with no best" {
+  first = galleries.all[0]
+  land = first.start.ground.land.filter(spot => spot != Spot { x: 2, y: 5 })
+  flooded = Board.new(Ground { ..first.start.ground, land }, first.start.discs, first.start.player)
+  expect sample().to_save().progress_in(Gallery { ..first, start: flooded })
+    == Progress.new(flooded)
+}
+
+test "what doesn't fit is dropped alone, and it can be told that something was" {
+  var saved = sample().to_save()
+  match each(0..3) {
+    0 => saved.records["Three Notches"].history.insert(0, :move(:walk(:west)))
+    1 => saved.records["A Gallery That's Gone"] = copy saved.records["Four Corners"]
+    else => saved.open = "A Gallery That's Gone"
+  }
+
+  reopened = App.restore(saved)
+  expect reopened.to_save() != saved and reopened.progress[1].visit.move_count == 3
+}
