@@ -12,12 +12,17 @@ pub type GalleryIndex = Int where 0 <= it < galleries.all.size
 
 pub type Screen = playing | help | choosing(selected: GalleryIndex) | watching(Replay)
 
+// Some of the saved progress couldn't be restored.
+pub type Loss = old_save_kept | old_save_not_kept
+
 pub type App {
   pub readonly progress: List<Progress>,
   pub readonly current: GalleryIndex = 0,
   pub screen: Screen = :playing,
   // The question is shown over the screen, which waits for the answer.
   pub is_asking_to_quit: Bool = false,
+  // The player is told of this until the first key.
+  pub loss: Loss? = none,
 }
   claim @progress.size == galleries.all.size
 

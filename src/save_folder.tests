@@ -1,0 +1,117 @@
+import sim
+import system { FakeDisk, FakeEnv, FakeLog }
+
+with Env = FakeEnv { vars: Map.of_pairs([("XDG_STATE_HOME", "state"), ("HOME", "home")]) },
+  Log = FakeLog.new(),
+  Fs, Disk, FileInfo, FileControl = FakeDisk.new()
+
+const save_path = "state/floors/progress"
+
+fn after_steps(count: Int) -> Save {
+  var game = App.new()
+  for step in 0..count {
+    game.act(:step(if step % 2 == 0 { :east } else { :west }))
+  }
+
+  game.to_save()
+}
+
+fn open_and_write(latest: Save) {
+  (_, some(folder)) = open() else panic("it can't write")
+  folder.write(latest)
+}
+
+// The first gallery fits, and another doesn't.
+fn partly_bad_save() -> List<u8> {
+  var saved = after_steps(2)
+  saved.records["Four Corners"] = copy saved.records["Three Notches"]
+  saved.encode()
+}
+
+test "what's written is found at the next start" {
+  open_and_write(after_steps(3))
+  (game, folder) = open()
+  expect game.to_save() == after_steps(3) and game.loss is none and folder is not none
+  expect Fs.files.keys() == [save_path]
+}
+
+test "the save is under HOME if XDG_STATE_HOME is unset or empty" {
+  if each(true, false) {
+    Env.vars["XDG_STATE_HOME"] = ""
+  } else {
+    _ = Env.vars.swap_remove("XDG_STATE_HOME")
+  }
+
+  open_and_write(after_steps(1))
+  expect Fs.files.keys() == ["home/.local/state/floors/progress"]
+}
+
+test "a game that can't reach its save starts afresh, and may not write" {
+  match each(0..5) {
+    0 => Env.vars = Map()
+    1 => Env.vars = Map.of_pairs([("XDG_STATE_HOME", ""), ("HOME", "")])
+    2 => Fs.files["state"] = []
+    3 => Fs.files["{save_path}/inside"] = []
+    else => {
+      open_and_write(after_steps(1))
+      Fs.denied = [save_path]
+    }
+  }
+
+  before = copy Fs.files
+  (game, folder) = open()
+  expect game == App.new() and folder is none and Fs.files == before
+}
+
+test "a second game opens with the saved progress, and may not write" {
+  (_, some(first)) = open() else panic("it can't write")
+  first.write(after_steps(2))
+  (game, second) = open()
+  expect game.to_save() == after_steps(2) and second is none
+}
+
+test "a game doesn't write in a folder that has replaced its own" {
+  (_, some(first)) = open() else panic("it can't write")
+  io.remove_tree("state/floors")
+  open_and_write(after_steps(2))
+  expect first.write(after_steps(1)) fails io.Error { reason: :changed, .. }
+  expect Fs.files[save_path] == after_steps(2).encode()
+}
+
+test "each bad save is kept unchanged, under a name of its own" {
+  bad_saves = [copy "junk".bytes, [], partly_bad_save()]
+  for bad in bad_saves {
+    Fs.files[save_path] = bad
+    (game, folder) = open()
+    expect game.loss == :old_save_kept and folder is not none
+    expect game.to_save() == after_steps(if bad == partly_bad_save() { 2 } else { 0 })
+  }
+
+  for index, bad in bad_saves { expect Fs.files["{save_path}.old-{index + 1}"] == bad }
+}
+
+test "if a bad save can't be kept, what fits is restored and the game may not write" {
+  (_, first) = if each(true, false) { open() } else { (App.new(), none) }
+  Fs.files[save_path] = partly_bad_save()
+  if first is none { Fs.free_bytes = 0 }
+  (game, folder) = open()
+  expect game.loss == :old_save_not_kept and game.to_save() == after_steps(2) and folder is none
+  expect Fs.files.keys() == [save_path] and Fs.files[save_path] == partly_bad_save()
+}
+
+test "no crash, power cut or failing disk destroys what was saved" {
+  is_bad = each(false, true)
+  before = if is_bad { partly_bad_save() } else { after_steps(2).encode() }
+  io.make_folders("state/floors")
+  io.save(save_path, before)
+
+  simulate(() => sim.with_crashes(() => {
+    if open() is (_, some(folder)) {
+      folder.write(after_steps(3)) catch _ {}
+    }
+  }))
+
+  Disk.restart(Sim.below(9))
+  expect Fs.files[save_path] == before or Fs.files[save_path] == after_steps(3).encode()
+  expect not is_bad or Fs.files.values().has(before)
+}
