@@ -10,7 +10,8 @@ import io
 import screen_io { ScreenIo }
 import terminal
 import extra/term_ui as ui
-import ./app { App }
+import ./autosave { Autosave, Ledger }
+import ./save_folder
 import ./view
 
 // Push and turn notched discs until they suggest a shape, then walk across it.
@@ -19,14 +20,24 @@ data Options is cli.Cli {}
 // How long the program has to finish after a signal such as SIGTERM.
 const time_to_stop = 5s
 
-// Takes over the terminal, runs the view until it ends, and then puts the terminal back.
-fn run_on_screen(edit app: App) -> ui.Ending {
-  (ending, received) = terminal.full_screen(time_to_stop, screen => with ScreenIo = screen.io() {
-    options = ui.Options { uses_mouse: false, uses_alt: false }
-    ui.run(edit app, options, (edit draft, edit provider) => with ui.View = edit provider {
-      view.show(edit draft)
-    })
-  })
+// Opens the saved game, and runs the view until it ends.
+fn play() -> ui.Ending {
+  (opened, folder) = save_folder.open()
+  var app = opened
+  options = ui.Options { uses_mouse: false, uses_alt: false }
+  with Autosave = Ledger.new(app) {
+    autosave.during(folder, () => ui.run(edit app, options, (edit draft, edit provider) => {
+      with ui.View = edit provider { view.show(edit draft) }
+      Autosave.offer(draft.to_save())
+    }))
+  }
+}
+
+// Takes over the terminal, plays, and then puts the terminal back. Without a terminal, the save
+// isn't touched.
+fn run_on_screen() -> ui.Ending {
+  (ending, received) =
+    terminal.full_screen(time_to_stop, screen => with ScreenIo = screen.io() { play() })
 
   // If a signal stopped the program, it exits by that signal once main has returned.
   if received is some(signal) { Signals.exit_with_signal(signal) }
@@ -35,10 +46,7 @@ fn run_on_screen(edit app: App) -> ui.Ending {
 
 fn main() -> u8 {
   _ = cli.read<Options>("floors") catch e { return cli.report(e) }
-  var app = App.new()
-  ending = run_on_screen(edit app) catch e {
-    return io.report(1, "floors: can't use the terminal: {e}")
-  }
+  ending = run_on_screen() catch e { return io.report(1, "floors: can't use the terminal: {e}") }
 
   match ending {
     :quit => 0

@@ -21,6 +21,8 @@ fn main() {
     rows: 24,
     columns: 80,
     input_permit: exec.any_input(),
+    // A script starts in an empty folder, so the player's own save is left alone.
+    settings: [exec.EnvVar { name: "XDG_STATE_HOME", value: "state" }],
   }
 
   :started(child) = exec.start(program, options) else panic("it didn't start")
