@@ -8,11 +8,13 @@ import ./save_folder { SaveFolder }
 const rest = 200ms
 
 const write_wanted = tasks.Notify.new()
+pub const write_ended = tasks.Notify.new()
 
 // What the screen and the saving task know about each other.
-pub shared port Autosave = Ledger { offer, is_due, begin_write, end_write }
+pub shared port Autosave = Ledger { offer, is_failing, is_due, begin_write, end_write }
 
 pub type Ledger {
+  may_write: Bool,
   latest: Save,
   // A change hasn't been tried yet.
   is_pending: Bool,
@@ -20,8 +22,8 @@ pub type Ledger {
 }
 
 // A save that didn't fit is replaced at once, or the next start would report it again.
-pub fn Ledger.new(opened: App) -> Ledger {
-  Ledger { latest: opened.to_save(), is_pending: opened.loss is :old_save_kept }
+pub fn Ledger.new(opened: App, may_write: Bool) -> Ledger {
+  Ledger { may_write, latest: opened.to_save(), is_pending: opened.loss is :old_save_kept }
 }
 
 fn Ledger.offer(edit self, take latest: Save) {
@@ -29,6 +31,8 @@ fn Ledger.offer(edit self, take latest: Save) {
   (@latest, @is_pending) = (latest, true)
   write_wanted.wake_all()
 }
+
+fn Ledger.is_failing(self) -> Bool { not @may_write or @has_failed }
 
 // A write that failed is tried again at the next change, or on ending.
 fn Ledger.is_due(self, is_ending: Bool) -> Bool { @is_pending or (is_ending and @has_failed) }
@@ -38,7 +42,10 @@ fn Ledger.begin_write(edit self) -> Save {
   @latest
 }
 
-fn Ledger.end_write(edit self, is_written: Bool) { @has_failed = not is_written }
+fn Ledger.end_write(edit self, is_written: Bool) {
+  @has_failed = not is_written
+  write_ended.wake_all()
+}
 
 // Saves what's offered while `play` runs, and once more after it, even if a signal ended it.
 pub fn during<R>(folder: SaveFolder?, play: fn() -> R) -> R {

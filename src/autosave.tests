@@ -9,6 +9,7 @@ import ./main
 
 const save_path = "state/floors/progress"
 const first_solution = "jlxxklllllllllk"
+const apology = "Some progress couldn't be restored. The old save has been kept."
 
 type Game { process: HostProcess }
 
@@ -107,5 +108,36 @@ test "--help and a start without a terminal leave the save alone" with scenarios
     expect scenarios.run_command("--help", has_terminal: true).exit_code == 0
     expect scenarios.run_command("").exit_code == 1
     expect main_host().edit_disk(disk => (copy disk.files, disk.is_folder("state"))) == before
+  })
+}
+
+test "a failed write is shown, and tried again at the next change and on ending" with scenarios {
+  scenarios.run(main.main, autostart: false, settings: ["XDG_STATE_HOME=state"], () => {
+    game = Game.start()
+    game.press("jl", " 2 moves")
+    wait(1s)
+    expect not game.shows("not saved")
+
+    set_disk_fault(:full)
+    game.press("x", "not saved")
+    expect saved_game().visit().move_count == 2
+    set_disk_fault(:ok)
+    game.press("x", " 4 moves")
+    wait(1s)
+    expect not game.shows("not saved") and saved_game().visit().move_count == 4
+
+    set_disk_fault(:full)
+    game.press("k", "not saved")
+    set_disk_fault(:ok)
+    expect game.end_by("\x03") == 130 and saved_game().visit().move_count == 5
+  })
+}
+
+test "a bad save is reported at one start, even if nothing is played" with scenarios {
+  scenarios.run(main.main, autostart: false, settings: ["XDG_STATE_HOME=state"], () => {
+    write_file(save_path, "junk")
+    game = Game.start()
+    expect game.shows(apology) and not game.shows("not saved") and game.end_by("\x03") == 130
+    expect not Game.start().shows("Some progress")
   })
 }

@@ -24,8 +24,8 @@ const time_to_stop = 5s
 fn play() -> ui.Ending {
   (opened, folder) = save_folder.open()
   var app = opened
-  options = ui.Options { uses_mouse: false, uses_alt: false }
-  with Autosave = Ledger.new(app) {
+  options = ui.Options { uses_mouse: false, uses_alt: false, redraw_on: autosave.write_ended }
+  with Autosave = Ledger.new(app, may_write: folder is not none) {
     autosave.during(folder, () => ui.run(edit app, options, (edit draft, edit provider) => {
       with ui.View = edit provider { view.show(edit draft) }
       Autosave.offer(draft.to_save())

@@ -1,7 +1,8 @@
 // What the screen shows, and what each key does.
 import extra/term_ui as ui
 import extra/tui { Color, Key, Run, Style }
-import ./app { App, GalleryIndex }
+import ./app { App, GalleryIndex, Loss }
+import ./autosave { Autosave }
 import ./board { Refusal }
 import ./galleries
 import ./grid { Side }
@@ -77,6 +78,11 @@ table explanation(refusal: Refusal) -> Str {
   :disc_would_fall(_)   => "That would leave a disc with no floor."
 }
 
+table apology(loss: Loss) -> Str {
+  :old_save_kept     => "Some progress couldn't be restored. The old save has been kept."
+  :old_save_not_kept => "Some progress couldn't be restored."
+}
+
 // This runs again after every key or timer, so the state changes only inside a handler.
 pub fn show(edit app: App) {
   // No screen or key handler panics. The exceptions are term_ui's own bookkeeping.
@@ -114,8 +120,15 @@ pub fn show(edit app: App) {
     }
   }
 
+  if app.loss is not none {
+    ui.intercept_keys(event => {
+      if event is :key(_, _) { app.loss = none }
+      false
+    })
+  }
+
   if app.is_asking_to_quit {
-    quit_question(edit app)
+    handle_answer(edit app)
   } else if ui.is_pressed(:char('q')) {
     if app.has_progress() { app.is_asking_to_quit = true } else { ui.quit() }
   }
@@ -126,14 +139,19 @@ pub fn show(edit app: App) {
     :choosing(selected) => gallery_list(edit app, selected)
     :watching(_) => replay_screen(edit app)
   })
+
+  // This comes last, so that nothing floats over it.
+  if app.is_asking_to_quit { quit_question() }
 }
 
 // It floats over the line of keys, so it shows even in a window that has no room for that line.
-fn quit_question(edit app: App) {
+fn quit_question() {
   ui.overlay(:bottom_left, width: :fill, () => ui.column(style: ink(picture.gold), () => {
     ui.text("Quit and lose your progress? y/n", align: :center)
   }))
+}
 
+fn handle_answer(edit app: App) {
   // Any other key is a no, and never reaches the screen below. Ctrl-C is left to term_ui.
   ui.intercept_keys(event => match event {
     :key(:char('y' | 'Y'), :plain) | :key(:char('c'), :ctrl) => false
@@ -268,6 +286,11 @@ fn standing(progress: Progress) -> Text {
 
 // Centers the content below the game's name.
 fn page(content: fn()) {
+  // The warning floats, since the help fills the smallest window.
+  if Autosave.is_failing() {
+    ui.overlay(:top_right, () => ui.row(padding: (1, 0), style: ink(picture.mist), saving_warning))
+  }
+
   ui.spacer()
   ui.row(() => {
     ui.spacer()
@@ -289,8 +312,15 @@ fn title_line(app: App, detail: Str) {
     ui.label("{app.current + 1}/{galleries.all.size}", style: ink(picture.mist))
     ui.label(app.gallery().title, style: Style { ..ink(picture.chalk), bold: true })
     ui.spacer()
+    if Autosave.is_failing() { saving_warning() }
     ui.label(detail, style: ink(picture.mist))
   })
+}
+
+fn saving_warning() {
+  if Autosave.is_failing() {
+    ui.label("not saved", style: ink(picture.coral), width: :fixed(9))
+  }
 }
 
 fn islands(shown: Visit) {
@@ -309,6 +339,8 @@ fn status_line(app: App) {
 }
 
 fn status(app: App) -> (Text, Color) {
+  if app.loss is some(loss) { return (apology(loss), picture.coral) }
+
   played = app.visit()
   if played.board.is_solved() {
     ending = if app.next_uncrossed() is none {

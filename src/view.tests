@@ -1,6 +1,10 @@
+import ./autosave { Ledger }
 import ./board { Move }
 import ./grid { Spot }
 import ./inked
+
+// These games can't save. autosave.tests plays those that can.
+with Autosave = Ledger.new(App.new(), may_write: false)
 
 const first_solution = "jlxxklllllllllk"
 
@@ -488,6 +492,31 @@ test "q quits at once after a replay and a move that was undone" {
   expect player.press("k").contains("1 move")
   _ = player.press("uq")
   expect player.session.has_quit()
+}
+
+test "the top line of every screen says in red that the game isn't saved" {
+  var player = Player.new(each((80, 24), (52, 17)))
+  player.app.open(each(0..galleries.all.size))
+  _ = player.press(each("", "kq", "?", "g", "s"))
+  expect player.look().runs()[0].any(run => {
+    run.text.trim() == "not saved" and run.style.color == picture.coral
+  })
+}
+
+test "dropped progress is reported until the first key, which still does what it does" {
+  (loss, message) = each(
+    (Loss.old_save_kept, "Some progress couldn't be restored. The old save has been kept."),
+    (Loss.old_save_not_kept, "Some progress couldn't be restored."),
+  )
+
+  var player = Player.new()
+  opening = each("", first_solution)
+  _ = player.press(opening)
+  player.app.loss = loss
+  expect player.wait(9).lines()[22].trim() == message
+  expect player.press("\x1b[200~pasted\x1b[201~").contains(message)
+  key = each("k", "h", "w", "u", "??")
+  expect player.press(key) == screen_after(opening + key)
 }
 
 test "a window that's too small says so" {
