@@ -62,10 +62,6 @@ pub fn App.gallery(self) -> read Gallery { galleries.all[@current] }
 
 pub fn App.visit(self) -> read Visit { @progress[@current].visit }
 
-pub fn App.has_progress(self) -> Bool {
-  @progress.any(progress => progress.best is not none or not progress.visit.past.is_empty())
-}
-
 // Each gallery is found as it was left.
 pub fn App.open(edit self, index: GalleryIndex) {
   claim @current == index and @screen is :playing and @progress == old @progress

@@ -4,11 +4,13 @@ import server/scenarios {
   HostProcess, becomes_true, main_host, read_file_bytes, set_disk_fault, start_command, wait,
   write_file,
 }
+import ./floors
 import ./grid { Spot }
 import ./main
 
 const save_path = "state/floors/progress"
 const first_solution = "jlxxklllllllllk"
+const question = "Quit and lose your progress? y/n"
 const apology = "Some progress couldn't be restored. The old save has been kept."
 
 type Game { process: HostProcess }
@@ -139,5 +141,149 @@ test "a bad save is reported at one start, even if nothing is played" with scena
     game = Game.start()
     expect game.shows(apology) and not game.shows("not saved") and game.end_by("\x03") == 130
     expect not Game.start().shows("Some progress")
+  })
+}
+
+test "q saves and quits at once, and undo carries on at the next sitting" with scenarios {
+  scenarios.run(main.main, autostart: false, settings: ["XDG_STATE_HOME=state"], () => {
+    first = Game.start()
+    expect first.shows("r restart")
+    first.press("jl", "z x turn")
+    expect not first.shows("r restart") and first.end_by("xxklllq") == 0
+    expect saved_game().visit().board.player == Spot { x: 5, y: 4 }
+
+    game = Game.start()
+    expect game.shows(" 8 moves")
+    game.press("uuuuu", " 3 moves")
+    expect game.shows("pointing north-west and north-east") and game.end_by("q") == 0
+    position = saved_game().visit().board
+    expect position.player == Spot { x: 2, y: 5 }
+    expect not floors.is_floored(Spot { x: 5, y: 4 }, position.discs, position.ground.pillars)
+  })
+}
+
+test "a second game never writes, even after the first has ended" with scenarios {
+  scenarios.run(main.main, autostart: false, settings: ["XDG_STATE_HOME=state"], () => {
+    first = Game.start()
+    first.press("jl", " 2 moves")
+    wait(2s)
+    second = Game.start()
+    expect second.shows(" 2 moves") and second.shows("not saved")
+    expect first.end_by("hq") == 0
+    second.press("xq", question)
+    expect second.shows("not saved") and second.end_by("y") == 0
+
+    third = Game.start()
+    expect third.shows(" 3 moves") and saved_game().visit().board.player == Spot { x: 1, y: 5 }
+    third.press("l", "pointing west and north.")
+  })
+}
+
+test "of games that start together, just one saves" with scenarios {
+  scenarios.run(main.main, autostart: false, settings: ["XDG_STATE_HOME=state"], () => {
+    games = [1, 2, 3].map(_ => Game { process: start_command("", has_terminal: true) })
+    wait(1s)
+    for index, game in games { game.process.type_text("lh".repeat(index + 1)) }
+    wait(1s)
+    expect games.count(game => game.shows("not saved")) == 2
+    writer = games.find_where(game => not game.shows("not saved")) else panic("none saves")
+    expect games[writer].end_by("q") == 0
+    for game in games.filter(other => other != games[writer]) { expect game.end_by("kqy") == 0 }
+    expect saved_game().visit().move_count == 2 * (writer + 1)
+  })
+}
+
+test "a save that's junk or cut short is kept, and every gallery starts afresh" with scenarios {
+  scenarios.run(main.main, autostart: false, settings: ["XDG_STATE_HOME=state"], () => {
+    expect Game.start().end_by("jlq") == 0
+    write_file(save_path, "junk")
+    second = Game.start()
+    expect second.shows("1/12") and second.shows(" 0 moves") and second.shows(apology)
+    expect second.end_by("kq") == 0
+
+    whole = read_file_bytes(save_path) else panic("there's no save")
+    write_file(save_path, whole[..whole.size - 1])
+    third = Game.start()
+    expect third.shows("1/12") and third.shows(" 0 moves") and third.shows(apology)
+    expect third.end_by("jq") == 0
+
+    expect read_file_bytes("{save_path}.old-1") == "junk".bytes
+    expect read_file_bytes("{save_path}.old-2") == whole[..whole.size - 1]
+    fourth = Game.start()
+    expect fourth.shows(" 1 move") and not fourth.shows("Some progress")
+  })
+}
+
+test "a gallery that doesn't fit starts afresh, and the others are as they were" with scenarios {
+  scenarios.run(main.main, autostart: false, settings: ["XDG_STATE_HOME=state"], () => {
+    expect Game.start().end_by(first_solution + "\rkklq") == 0
+
+    // It's as if there had been land to the west of the start.
+    var saved = saved_game().to_save()
+    saved.records["Three Notches"].history.insert(0, :move(:walk(:east)))
+    saved.records["Three Notches"].history.insert(0, :move(:walk(:west)))
+    write_file(save_path, saved.encode())
+
+    game = Game.start()
+    expect game.shows("Four Corners") and game.shows(" 3 moves") and game.shows(apology)
+    expect game.end_by("q") == 0 and saved_game().progress[0] == App.new().progress[0]
+    expect read_file_bytes("{save_path}.old-1") == saved.encode()
+  })
+}
+
+test "a game that can't reach its save asks only if something has changed" with scenarios {
+  scenarios.run(main.main, autostart: false, settings: ["XDG_STATE_HOME=state"], () => {
+    write_file("state", "a plain file")
+    game = Game.start()
+    expect game.shows("not saved")
+    game.press("kq", question)
+    expect game.end_by(each("nuq", "nugj\rq")) == 0
+  })
+}
+
+test "on a full disk q asks, unless the game is as it was saved, and tries again" with scenarios {
+  scenarios.run(main.main, autostart: false, settings: ["XDG_STATE_HOME=state"], () => {
+    game = Game.start()
+    game.press("jl", " 2 moves")
+    wait(2s)
+    set_disk_fault(:full)
+    game.press("x", "not saved")
+    expect saved_game().visit().move_count == 2
+    game.press("q", question)
+    game.press("n", "q quit")
+
+    has_room = each(true, false)
+    if has_room { set_disk_fault(:ok) }
+    expect game.end_by(if has_room { "q" } else { "uq" }) == 0
+    set_disk_fault(:ok)
+    expect Game.start().shows(if has_room { " 3 moves" } else { " 2 moves" })
+  })
+}
+
+test "q saves the latest move, even while a slow disk is writing an earlier one" with scenarios {
+  scenarios.run(main.main, autostart: false, settings: ["XDG_STATE_HOME=state"], () => {
+    game = Game.start()
+    set_disk_fault(:slow(300ms))
+    game.process.type_text("j")
+    wait(each(10ms, 400ms, 700ms))
+    game.process.type_text("lxq")
+    expect game.process.wait_for_exit(3s) == 0 and saved_game().visit().move_count == 3
+  })
+}
+
+test "whatever fails, the save is whole, and q loses nothing without asking" with scenarios {
+  scenarios.run(main.main, autostart: false, settings: ["XDG_STATE_HOME=state"], () => {
+    expect Game.start().end_by("jlq") == 0
+    game = Game.start()
+    status = simulate(() => {
+      game.process.type_text("x")
+      wait(50ms)
+      game.process.type_text("xq")
+      game.process.wait_for_exit(5s)
+    })
+
+    scenarios.power_loss()
+    count = saved_game().visit().move_count
+    expect 2 <= count <= 4 and (status != 0 or count == 4)
   })
 }

@@ -1,6 +1,8 @@
 // What the keys have to do. view.stet is proved to follow this, so keep the two apart.
 import extra/tui { Key }
 import ./app { App }
+import ./galleries
+import ./save { Save }
 import ./visit { Action, Visit }
 
 // At the door, only undo and restart do anything.
@@ -21,7 +23,9 @@ pub spec fn action_for(key: Key, played: Visit) -> Action? {
   }
 }
 
-// Some gallery has been crossed, or has something to undo.
-pub spec fn has_something_to_lose(app: App) -> Bool {
-  any progress in app.progress { progress.best is not none or progress.visit.past.size > 0 }
+// Some gallery's position, undo history or best isn't as it is in the save.
+pub spec fn has_something_to_lose(app: App, saved: Save) -> Bool {
+  any index, progress in app.progress {
+    saved.records.get(galleries.all[index].title) != progress.record()
+  }
 }

@@ -116,7 +116,8 @@ pub fn show(edit app: App) {
       ui.is_pressed(:char('y'), :plain) returned true
         or ui.is_pressed(:char('Y'), :plain) returned true
     } else {
-      not key_rule.has_something_to_lose(old app)
+      last Autosave.last_saved() returned saved
+        and not key_rule.has_something_to_lose(old app, saved)
     }
   }
 
@@ -130,7 +131,7 @@ pub fn show(edit app: App) {
   if app.is_asking_to_quit {
     handle_answer(edit app)
   } else if ui.is_pressed(:char('q')) {
-    if app.has_progress() { app.is_asking_to_quit = true } else { ui.quit() }
+    if autosave.save_now(app) { ui.quit() } else { app.is_asking_to_quit = true }
   }
 
   ui.column(height: :fill, style: ink(picture.mist), () => match app.screen {

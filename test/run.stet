@@ -46,8 +46,6 @@ fn main() {
   wait_for(terminal, edit screen, " 5,000 moves")
 
   terminal.add("q".bytes)
-  wait_for(terminal, edit screen, "Quit and lose your progress? y/n")
-  terminal.add("y".bytes)
 
   // Read to the end, since it can't end while the terminal's buffer is full.
   while tasks.limit_waits(10s, () => terminal.next()) is not none {}
