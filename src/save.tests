@@ -95,3 +95,14 @@ test "what doesn't fit is dropped alone, and it can be told that something was" 
   reopened = App.restore(saved)
   expect reopened.to_save() != saved and reopened.progress[1].visit.move_count == 3
 }
+
+test "a game of 20,000 moves comes back, and can be undone" {
+  set_time_limit(120s)
+  var game = App.new()
+  game.play("lh".repeat(10_000))
+  var reopened = App.restore(Save.decode(game.to_save().encode()) else panic("it didn't read back"))
+  expect reopened.visit().move_count == 20_000
+  reopened.act(:undo)
+  expect reopened.visit().move_count == 19_999
+  expect reopened.visit().board.player == Spot { x: 2, y: 4 }
+}
