@@ -287,3 +287,15 @@ test "whatever fails, the save is whole, and q loses nothing without asking" wit
     expect 2 <= count <= 4 and (status != 0 or count == 4)
   })
 }
+
+test "Ctrl-Z saves first, since nothing is saved while the game is suspended" with scenarios {
+  scenarios.run(main.main, autostart: false, settings: ["XDG_STATE_HOME=state"], () => {
+    game = Game.start()
+    game.press("j", " 1 move")
+    wait(50ms)
+    game.process.type_text("l\x1a")
+    wait(50ms)
+    game.process.signal(:kill)
+    expect saved_game().visit().move_count == 2
+  })
+}

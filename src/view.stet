@@ -121,12 +121,13 @@ pub fn show(edit app: App) {
     }
   }
 
-  if app.loss is not none {
-    ui.intercept_keys(event => {
-      if event is :key(_, _) { app.loss = none }
-      false
-    })
-  }
+  ui.intercept_keys(event => {
+    if event is :key(_, _) { app.loss = none }
+
+    // term_ui goes on to suspend the game, and that stops the saving task too.
+    if event is :key(:char('z'), :ctrl) { _ = autosave.save_now(app) }
+    false
+  })
 
   if app.is_asking_to_quit {
     handle_answer(edit app)
