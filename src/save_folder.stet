@@ -19,9 +19,8 @@ pub fn open() -> (App, SaveFolder?) {
 
   // The lock comes first, or another game could save after this one has read.
   folder = take_over(path) catch _ { none }
-  contents = io.read("{path}/progress", max_save_bytes) catch e {
-    return (App.new(), if e.reason is :missing { folder } else { none })
-  }
+  found = read_save(path) catch _ { return (App.new(), none) }
+  contents = found else return (App.new(), folder)
 
   saved = Save.decode(contents)
   var game = if saved is some(readable) { App.restore(readable) } else { App.new() }
@@ -40,6 +39,14 @@ fn take_over(path: Path) -> SaveFolder? {
   io.make_folders(path)
   lock = io.lock("{path}/", lock_patience)
   SaveFolder { path, lock, locked: try io.stat(path) }
+}
+
+// Returns none if there's no save yet.
+fn read_save(folder: Path) -> List<u8>? {
+  path: Path = "{folder}/progress"
+  details = try io.stat(path)
+  if details.kind is not :file { fail io.error(path, :not_file) }  // A pipe would never answer.
+  io.read(path, max_save_bytes)
 }
 
 // The old save is copied and not moved, so that a kill can't take away the galleries that did fit.

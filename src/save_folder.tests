@@ -1,3 +1,4 @@
+import file_details
 import sim
 import system { FakeDisk, FakeEnv, FakeLog }
 
@@ -61,6 +62,14 @@ test "a game that can't reach its save starts afresh, and may not write" {
   before = copy Fs.files
   (game, folder) = open()
   expect game == App.new() and folder is none and Fs.files == before
+}
+
+test "a save that isn't a plain file isn't read, or written over" {
+  io.make_folders("state/floors")
+  Fs.files["/dev/endless"] = after_steps(1).encode()
+  file_details.make_symlink("/dev/endless", save_path)
+  (game, folder) = open()
+  expect game == App.new() and folder is none
 }
 
 test "a second game opens with the saved progress, and may not write" {
