@@ -5,6 +5,7 @@ import ./galleries { Gallery }
 import ./progress { Progress, Record }
 import ./replay { Replay }
 import ./save { Save }
+import ./save_rule
 import ./visit { Action, Visit }
 import ./visit_rule
 
@@ -25,6 +26,9 @@ pub type App {
   pub loss: Loss? = none,
 }
   claim @progress.size == galleries.all.size
+  claim every index, progress in @progress {
+    visit_rule.start_of(progress.visit) == galleries.all[index].start
+  }
 
   // A crossing is never forgotten, and a best never gets worse.
   claim every method {
@@ -43,6 +47,9 @@ pub fn App.new() -> App {
 
 // If anything had to be dropped, the result's `to_save()` differs from `saved`.
 pub fn App.restore(saved: Save) -> App {
+  claim result.screen is :playing and not result.is_asking_to_quit
+  claim every progress in result.progress { save_rule.is_at_rest(progress.visit) }
+
   App {
     progress: galleries.all.map(gallery => saved.progress_in(gallery)),
     current: galleries.all.find_where(gallery => gallery.title == saved.open) else 0,
@@ -50,8 +57,17 @@ pub fn App.restore(saved: Save) -> App {
 }
 
 pub fn App.to_save(self) -> Save {
+  claim result.open == galleries.all[@current].title
+  claim every index, progress in @progress {
+    result.records.get(galleries.all[index].title) == progress.record()
+  }
+
   var records = Map<Text, Record>()
   for index, progress in @progress {
+    invariant every other, kept in @progress {
+      records.get(galleries.all[other].title) == if other < index { kept.record() } else { none }
+    }
+
     if progress.record() is some(record) { records[galleries.all[index].title] = record }
   }
 
@@ -72,7 +88,12 @@ pub fn App.open(edit self, index: GalleryIndex) {
 // Changes the open gallery, and records it if the player is then at the door.
 pub fn App.act(edit self, action: Action) {
   claim terminates
-  claim visit_rule.carries_out(action, (old self).visit(), @visit())
+  claim if visit_rule.is_ignored(action, (old self).visit()) {
+    @visit() == (old self).visit()
+  } else {
+    visit_rule.carries_out(action, (old self).visit(), @visit())
+  }
+
   claim @current == old @current and @screen == old @screen
   claim every index, earlier in old @progress {
     if index != @current { @progress[index] == earlier }

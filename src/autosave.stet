@@ -1,4 +1,5 @@
 // Saves the game in a task of its own, so that no key waits for the disk.
+import io
 import tasks
 import ./app { App }
 import ./save { Save }
@@ -104,6 +105,11 @@ fn write_changes(folder: SaveFolder) {
 }
 
 fn write_latest(folder: SaveFolder) {
+  // Nothing counts as saved until it's on the disk.
+  claim before Autosave.end_write(written) {
+    if written is some(now) { io.save(_, now.encode(), _) returned _ }
+  }
+
   latest = Autosave.begin_write()
   folder.write(latest) catch _ { return Autosave.end_write(none) }
   Autosave.end_write(latest)

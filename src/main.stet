@@ -14,6 +14,9 @@ import ./autosave { Autosave, Ledger }
 import ./save_folder
 import ./view
 
+// There's no other way to change a file.
+claim never uses files except [save_folder.open, save_folder.SaveFolder.write]
+
 // Push and turn notched discs until they suggest a shape, then walk across it.
 data Options is cli.Cli {}
 

@@ -2,6 +2,7 @@
 import ./board { Board }
 import ./floors { Disc }
 import ./grid { Spot }
+import ./save_rule
 import ./visit { Action, Change, Visit }
 import ./visit_rule
 
@@ -12,6 +13,14 @@ pub type Progress {
   // Those moves. Undo may take them out of the visit, and a saved best has to be shown to be real.
   pub readonly best_route: List<Change> = [],
 }
+  // Legal moves from the start give every position and the best, whether played or restored.
+  claim save_rule.was_played(visit_rule.start_of(@visit), @visit)
+  claim if @best is some(best) {
+    save_rule.crosses(visit_rule.start_of(@visit), @best_route, best)
+  }
+
+  // A crossing has always been counted.
+  claim not beats(@visit, @best) or (@best is none and @visit.history.is_empty())
 
 // A record holds moves and not positions, so that it can't describe one that's out of reach.
 // `player` and `discs` are where the moves began, since from elsewhere they'd lead somewhere else.
@@ -28,9 +37,14 @@ pub fn Progress.new(take start: Board) -> Progress { Progress { visit: Visit.new
 // Changes the visit, and records it if the player is then at the door.
 pub fn Progress.act(edit self, action: Action) {
   claim terminates
-  claim visit_rule.carries_out(action, old @visit, @visit)
+  claim if visit_rule.is_ignored(action, old @visit) {
+    @visit == old @visit
+  } else {
+    visit_rule.carries_out(action, old @visit, @visit)
+  }
 
   match action {
+    :step(_) | :turn(_) if @visit.board.is_solved() => {}
     :step(side) => @visit.step(side)
     :turn(spin) => @visit.turn(spin)
     :hold_or_let_go => @visit.hold_or_let_go()
@@ -40,6 +54,7 @@ pub fn Progress.act(edit self, action: Action) {
   }
 
   if beats(@visit, @best) {
+    proof save_rule.earlier_tries_are_not_needed(visit_rule.start_of(@visit), @visit.history)
     @best = @visit.move_count
     @best_route = copy @visit.history.last_items(@visit.move_count)
   }
@@ -64,6 +79,18 @@ pub fn Progress.record(self) -> Record? {
 
 // Returns none unless legal moves from this start give all that the record holds.
 pub fn Progress.restore(start: Board, record: Record) -> Progress? {
+  claim if result is some(restored) {
+    visit_rule.start_of(restored.visit) == start and save_rule.is_at_rest(restored.visit)
+  }
+
+  claim every earlier: Progress {
+    if visit_rule.start_of(earlier.visit) == start and earlier.record() == record {
+      result is some(restored)
+        and save_rule.is_unchanged(earlier, restored)
+        and restored.record() == record
+    }
+  }
+
   if record.player != start.player or record.discs != start.discs { return none }
   if record.best is some(best) {
     crossing = try Visit.resume(start, record.best_route)

@@ -4,10 +4,7 @@ const map = "@@ .. []\n.. .. V0"
 
 fn played(actions: [Action]) -> Progress {
   var progress = Progress.new(parse_map(map))
-  for action in actions {
-    if action is :undo | :restart or not progress.visit.board.is_solved() { progress.act(action) }
-  }
-
+  for action in actions { progress.act(action) }
   progress
 }
 

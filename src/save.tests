@@ -29,9 +29,7 @@ test "a game comes back from its bytes as it was" (turns: List<(GalleryIndex, Li
   var game = sample()
   for (index, actions) in turns {
     game.open(index)
-    for action in actions {
-      if action is :undo | :restart or not game.visit().board.is_solved() { game.act(action) }
-    }
+    for action in actions { game.act(action) }
   }
 
   saved = Save.decode(game.to_save().encode()) else panic("it didn't read back")

@@ -15,6 +15,17 @@ pub type SaveFolder { path: Path, lock: io.Lock, locked: io.Stat }
 
 // Returns the saved game, and the folder too unless writing there could destroy something.
 pub fn open() -> (App, SaveFolder?) {
+  claim never uses files except [files.read, io.make_folders, io.lock, io.save_new]
+
+  // Only the game that has the lock may write, and only over what it has restored or kept.
+  claim before io.save_new(_, _, _) { io.lock returned _ }
+  claim if result.1 is not none { io.lock returned _ and io.read never failed }
+  claim after io.read(_, _) returned contents {
+    if result.1 is not none and Save.decode(contents) != result.0.to_save() {
+      io.save_new(_, contents, _) returned _
+    }
+  }
+
   path = (location() catch _ { none }) else return (App.new(), none)
 
   // The lock comes first, or another game could save after this one has read.

@@ -2,6 +2,7 @@
 import ./board { Board, Move, Refusal, Spin }
 import ./grid { Side }
 import ./move_rule
+import ./save_rule
 import ./visit_rule
 
 // What a key can ask for during play.
@@ -49,9 +50,20 @@ pub fn Visit.new(take start: Board) -> Visit {
 
 // Plays a history again, and leaves the player's hands free. Returns none unless a player could
 // have made each of its changes.
-pub fn Visit.resume(take start: Board, history: [Change]) -> Visit? {
+pub fn Visit.resume(start: Board, history: [Change]) -> Visit? {
+  claim terminates
+  claim (result is not none) == save_rule.is_legal(start, history)
+  claim if result is some(played) {
+    played.history == history
+      and save_rule.was_played(start, played)
+      and save_rule.is_at_rest(played)
+  }
+
   var resumed = Visit.new(start)
-  for change in history {
+  for index, change in history {
+    invariant resumed.history == history[..index] and save_rule.was_played(start, resumed)
+
+    proof save_rule.legal_play_begins_legally(start, history, index + 1)
     match change {
       :move(move) => {
         if resumed.board.is_solved() { return none }

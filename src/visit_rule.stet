@@ -17,6 +17,11 @@ pub spec fn carries_out(action: Action, before: Visit, after: Visit) -> Bool {
   }
 }
 
+// The gallery ends at the door, so no history goes on from there.
+pub spec fn is_ignored(action: Action, before: Visit) -> Bool {
+  before.board.player == before.board.ground.door and action is :step(_) | :turn(_)
+}
+
 // Backing away from a disc that's held hauls it.
 spec fn step_toward(side: Side, before: Visit) -> Move {
   if before.is_holding and before.hand == side.opposite { :haul(side) } else { :walk(side) }
