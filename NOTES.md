@@ -78,4 +78,15 @@ None.
   with no best. If the save is junk, empty or cut short, they all do.
 - Whenever anything is dropped, the old save is kept unchanged under a new name, never over an
   earlier one, and the status line says so until the first key. If it can't be kept, the game never
-  writes.
+  writes, and the status line says only "Some progress couldn't be restored." So does a second
+  game's.
+- A gallery survives a change to its map if the player and the discs start as before, and the saved
+  moves, those of the best crossing included, are still legal. No other route is looked for. It
+  starts afresh if the door has moved under the player, since that crossing was never made.
+- A saved title that no gallery has counts as dropped, even if it was only the open one. The game
+  then opens in the first gallery. An untouched gallery has nothing to drop.
+- A save with a damaged byte is junk. One that isn't a plain file, or is over 1 GiB, counts as out of
+  reach, and is left as it is.
+- If the folder is removed or replaced during play, writes fail, since another game may have the new
+  one.
+- Ctrl-Z saves before it suspends the game.
