@@ -1,7 +1,11 @@
 # Notes
 
 ## Open questions about the spec
-None.
+- What should a second game do if, since it started, another game has saved moves or a best in a
+  gallery that it has open or has played in? The ticket has it take over, but a save holds one game
+  of each gallery, so that would break rule 15. For now it goes on waiting and says "not saved". It
+  could take over and keep the other's save as a copy, but the game would then reopen without that
+  progress.
 
 ## Rules that must always hold
 1. A floor is there exactly when three or four notches point along all of its edges, and nothing
@@ -26,6 +30,8 @@ None.
 14. Whatever the save holds, the game starts, and gives me only positions and bests that legal moves
     can reach.
 15. No crash, failed write, bad save or second game destroys progress that was saved.
+16. Only one game at a time writes to the folder.
+17. A game that doesn't say "not saved" has saved all but my last second of play.
 
 ## Other rules
 - A pillar or another disc that stands on an edge interrupts it. The player doesn't, and nor do
@@ -70,16 +76,15 @@ None.
   SIGHUP. With 20,000 moves to undo, the game opens within two seconds.
 - When it can't save, play goes on, and the top line of every screen says "not saved" in red. A
   failed write is tried again at the next change and on ending, and success clears the warning.
-- A game that can't reach its save at the start, or has neither variable, starts afresh. A second
-  game on the same folder opens with the saved progress. Neither ever writes, and both say "not
-  saved" throughout. A killed game doesn't hold up the next.
+- A game that can't reach its save at the start, or has neither variable, starts afresh. It never
+  writes, and says "not saved" throughout.
 - Galleries are matched by title. One is restored only if legal moves from today's start give its
   position, its undo history and a crossing in its best count. Otherwise it alone starts afresh,
   with no best. If the save is junk, empty or cut short, they all do.
 - Whenever anything is dropped, the old save is kept unchanged under a new name, never over an
   earlier one, and the status line says so until the first key. If it can't be kept, the game never
   writes, and the status line says only "Some progress couldn't be restored." So does a second
-  game's.
+  game's when it starts.
 - A gallery survives a change to its map if the player and the discs start as before, and the saved
   moves, those of the best crossing included, are still legal. No other route is looked for. It
   starts afresh if the door has moved under the player, since that crossing was never made.
@@ -88,5 +93,22 @@ None.
 - A save with a damaged byte is junk. One that isn't a plain file, or is over 1 GiB, counts as out of
   reach, and is left as it is.
 - If the folder is removed or replaced during play, writes fail, since another game may have the new
-  one.
+  one. A waiting game doesn't take that one over.
 - Ctrl-Z saves before it suspends the game.
+
+## A second game
+- It opens with the saved progress, says "not saved" and waits. A suspended game still has the
+  folder, and a killed one doesn't.
+- Within two seconds of the folder being free, on any screen and with no key pressed, one waiting
+  game takes it over. It saves all that has been played in it, and then "not saved" goes. The others
+  wait on, in no set order.
+- `q`, Ctrl-C, Ctrl-Z and signals take over a free folder at once, and save.
+- Taking over leaves the screen, the open gallery, a held disc, a replay and the question about
+  quitting as they are.
+- What other games have saved meanwhile isn't lost. It's taken in for each gallery that this game
+  hasn't changed and doesn't have open, unless that would worsen a best. In any other gallery, this
+  game's undo has to reach the saved position by the same moves, and its best has to be as good.
+  Otherwise it goes on waiting, and leaves the folder free for others.
+- Moves that the other game only undid come back, since this game still has them.
+- A save that can't all be restored when it's taken over is kept first, and the status line says so
+  until the next key. If it can't be read or kept, the game goes on waiting.
