@@ -25,7 +25,8 @@ const time_to_stop = 5s
 
 // Opens the saved game, and runs the view until it ends.
 fn play() -> ui.Ending {
-  (opened, folder) = save_folder.open()
+  (opened, access) = save_folder.open()
+  folder = if take access is some(:own(own)) { own } else { none }
   var app = opened
   options = ui.Options { uses_mouse: false, uses_alt: false, redraw_on: autosave.write_ended }
   with Autosave = Ledger.new(app, may_write: folder is not none) {

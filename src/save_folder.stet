@@ -1,7 +1,7 @@
 // The folder that holds the save. No other module touches a file.
 import io
 import settings
-import ./app { App }
+import ./app { App, Loss }
 import ./save { Save }
 
 // A game that has just been killed takes a moment to let go of its lock.
@@ -13,15 +13,21 @@ const max_save_bytes = 1 << 30
 // The right to write the save, which only one game has at a time.
 pub type SaveFolder { path: Path, lock: io.Lock, locked: io.Stat }
 
-// Returns the saved game, and the folder too unless writing there could destroy something.
-pub fn open() -> (App, SaveFolder?) {
+// A folder that another game had when this one started.
+pub type BusyFolder { path: Path, seen: io.Stat }
+
+pub type Access = own(SaveFolder) | waiting(BusyFolder)
+
+// Returns the saved game, and its access to the folder unless it must never write there.
+pub fn open() -> (App, Access?) {
   claim never uses files except [files.read, io.make_folders, io.lock, io.save_new]
 
   // Only the game that has the lock may write, and only over what it has restored or kept.
   claim before io.save_new(_, _, _) { io.lock returned _ }
-  claim if result.1 is not none { io.lock returned _ and io.read never failed }
+  claim if result.1 is some(:own(_)) { io.lock returned _ }
+  claim if result.1 is not none { io.read never failed }
   claim after io.read(_, _) returned contents {
-    if result.1 is not none and Save.decode(contents) != result.0.to_save() {
+    if result.1 is some(:own(_)) and Save.decode(contents) != result.0.to_save() {
       io.save_new(_, contents, _) returned _
     }
   }
@@ -29,27 +35,49 @@ pub fn open() -> (App, SaveFolder?) {
   path = (location() catch _ { none }) else return (App.new(), none)
 
   // The lock comes first, or another game could save after this one has read.
-  folder = take_over(path) catch _ { none }
+  access = reach(path) catch _ { none }
   found = read_save(path) catch _ { return (App.new(), none) }
-  contents = found else return (App.new(), folder)
+  contents = found else return (App.new(), access)
 
-  saved = Save.decode(contents)
-  var game = if saved is some(readable) { App.restore(readable) } else { App.new() }
-  if saved == game.to_save() { return (game, folder) }
+  var (game, is_whole) = restore(contents)
+  if is_whole { return (game, access) }
 
-  is_kept = folder is some(own) and own.keep(contents)
+  is_kept = access is some(:own(folder)) and folder.keep(contents)
   game.loss = if is_kept { :old_save_kept } else { :old_save_not_kept }
-  (game, if is_kept { folder } else { none })
+  (game, if is_kept or access is some(:waiting(_)) { access } else { none })
+}
+
+// Returns the right to write, if the folder is free and `may_replace` agrees to what can be
+// restored of the save that's there now. The loss says whether that save had to be kept.
+pub fn BusyFolder.take_over(self, may_replace: fn(Save) -> Bool) -> (SaveFolder, Loss?)? {
+  folder = SaveFolder { path: @path, lock: io.lock("{@path}/", lock_patience), locked: @seen }
+  folder.check_in_place()
+  contents = read_save(@path) else return (folder, none)
+
+  (game, is_whole) = restore(contents)
+  if not may_replace(game.to_save()) { return none }
+  if is_whole { return (folder, none) }
+  if folder.keep(contents) { (folder, :old_save_kept) } else { none }
 }
 
 fn location() -> Path? {
   settings.path("XDG_STATE_HOME/floors") else settings.path("HOME/.local/state/floors")
 }
 
-fn take_over(path: Path) -> SaveFolder? {
+fn reach(path: Path) -> Access? {
   io.make_folders(path)
-  lock = io.lock("{path}/", lock_patience)
-  SaveFolder { path, lock, locked: try io.stat(path) }
+  lock = io.lock("{path}/", lock_patience) catch io.Error { reason: :busy, .. } {
+    return :waiting(BusyFolder { path, seen: try io.stat(path) })
+  }
+
+  :own(SaveFolder { path, lock, locked: try io.stat(path) })
+}
+
+// Returns what can be restored, and whether that's all of it.
+fn restore(contents: [u8]) -> (App, Bool) {
+  saved = Save.decode(contents) else return (App.new(), false)
+  game = App.restore(saved)
+  (game, saved == game.to_save())
 }
 
 // Returns none if there's no save yet.
@@ -74,12 +102,15 @@ fn SaveFolder.keep(self, contents: [u8]) -> Bool {
   false
 }
 
-// If this fails, the last save is still whole.
-pub fn SaveFolder.write(self, latest: Save) {
-  // A folder that has taken this one's place may be another game's.
+// A folder that has taken this one's place may be another game's.
+fn SaveFolder.check_in_place(self) {
   if not (io.stat(@path) is some(now) and now.is_same_file(@locked)) {
     fail io.error(@path, :changed)
   }
+}
 
+// If this fails, the last save is still whole.
+pub fn SaveFolder.write(self, latest: Save) {
+  @check_in_place()
   io.save("{@path}/progress", latest.encode())
 }

@@ -18,7 +18,7 @@ fn after_steps(count: Int) -> Save {
 }
 
 fn open_and_write(latest: Save) {
-  (_, some(folder)) = open() else panic("it can't write")
+  (_, some(:own(folder))) = open() else panic("it can't write")
   folder.write(latest)
 }
 
@@ -32,7 +32,7 @@ fn partly_bad_save() -> List<u8> {
 test "what's written is found at the next start" {
   open_and_write(after_steps(3))
   (game, folder) = open()
-  expect game.to_save() == after_steps(3) and game.loss is none and folder is not none
+  expect game.to_save() == after_steps(3) and game.loss is none and folder is some(:own(_))
   expect Fs.files.keys() == [save_path]
 }
 
@@ -72,15 +72,15 @@ test "a save that isn't a plain file isn't read, or written over" {
   expect game == App.new() and folder is none
 }
 
-test "a second game opens with the saved progress, and may not write" {
-  (_, some(first)) = open() else panic("it can't write")
+test "a second game opens with the saved progress, and waits" {
+  (_, some(:own(first))) = open() else panic("it can't write")
   first.write(after_steps(2))
   (game, second) = open()
-  expect game.to_save() == after_steps(2) and second is none
+  expect game.to_save() == after_steps(2) and second is some(:waiting(_))
 }
 
 test "a game doesn't write in a folder that has replaced its own" {
-  (_, some(first)) = open() else panic("it can't write")
+  (_, some(:own(first))) = open() else panic("it can't write")
   io.remove_tree("state/floors")
   open_and_write(after_steps(2))
   expect first.write(after_steps(1)) fails io.Error { reason: :changed, .. }
@@ -92,7 +92,7 @@ test "each bad save is kept unchanged, under a name of its own" {
   for bad in bad_saves {
     Fs.files[save_path] = bad
     (game, folder) = open()
-    expect game.loss == :old_save_kept and folder is not none
+    expect game.loss == :old_save_kept and folder is some(:own(_))
     expect game.to_save() == after_steps(if bad == partly_bad_save() { 2 } else { 0 })
   }
 
@@ -104,7 +104,8 @@ test "if a bad save can't be kept, what fits is restored and the game may not wr
   Fs.files[save_path] = partly_bad_save()
   if first is none { Fs.free_bytes = 0 }
   (game, folder) = open()
-  expect game.loss == :old_save_not_kept and game.to_save() == after_steps(2) and folder is none
+  expect game.loss == :old_save_not_kept and game.to_save() == after_steps(2)
+  expect if first is none { folder is none } else { folder is some(:waiting(_)) }
   expect Fs.files.keys() == [save_path] and Fs.files[save_path] == partly_bad_save()
 }
 
@@ -115,7 +116,7 @@ test "no crash, power cut or failing disk destroys what was saved" {
   io.save(save_path, before)
 
   simulate(() => sim.with_crashes(() => {
-    if open() is (_, some(folder)) {
+    if open() is (_, some(:own(folder))) {
       folder.write(after_steps(3)) catch _ {}
     }
   }))
@@ -123,4 +124,58 @@ test "no crash, power cut or failing disk destroys what was saved" {
   Disk.restart(Sim.below(9))
   expect Fs.files[save_path] == before or Fs.files[save_path] == after_steps(3).encode()
   expect not is_bad or Fs.files.values().has(before)
+}
+
+// Returns a second game's folder, once the first game has saved two steps and ended.
+fn left_free() -> BusyFolder {
+  (_, some(:own(first))) = open() else panic("it can't write")
+  first.write(after_steps(1))
+  (_, some(:waiting(busy))) = open() else panic("it isn't waiting")
+  expect busy.take_over(_ => true) fails io.Error { reason: :busy, .. }
+  first.write(after_steps(2))
+  busy
+}
+
+test "a waiting game is shown the latest save, and has the folder only if it agrees" {
+  busy = left_free()
+  expect busy.take_over(_ => false) is none
+  some((folder, none)) = busy.take_over(found => found == after_steps(2)) else panic("it can't")
+  expect open().1 is some(:waiting(_))
+  folder.write(after_steps(3))
+  expect Fs.files.keys() == [save_path] and Fs.files[save_path] == after_steps(3).encode()
+}
+
+test "a waiting game takes over a folder that has no save" {
+  busy = left_free()
+  io.remove(save_path)
+  expect busy.take_over(_ => false) is some((_, none))
+}
+
+test "a waiting game keeps a bad save before it takes over, and only then" {
+  busy = left_free()
+  (bad, steps) = each((copy "junk".bytes, 0), (partly_bad_save(), 2))
+  Fs.files[save_path] = bad
+  expect busy.take_over(_ => false) is none and Fs.files.keys() == [save_path]
+
+  has_room = each(true, false)
+  if not has_room { Fs.free_bytes = 0 }
+  taken = busy.take_over(found => found == after_steps(steps))
+  expect if has_room { taken is some((_, some(:old_save_kept))) } else { taken is none }
+  expect Fs.files[save_path] == bad
+    and Fs.files.values().count(file => file == bad) == Fs.files.size
+  expect Fs.files.has("{save_path}.old-1") == has_room
+}
+
+test "a waiting game doesn't take over a save that it can't read, or another folder" {
+  busy = left_free()
+  match each(0..3) {
+    0 => Fs.denied = [save_path]
+    1 => io.remove_tree("state/floors")
+    else => {
+      io.rename("state/floors", "state/moved")
+      open_and_write(after_steps(2))
+    }
+  }
+
+  expect busy.take_over(_ => true) fails io.Error { .. }
 }
