@@ -1,12 +1,15 @@
 // Saves the game in a task of its own, so that no key waits for the disk.
 import io
 import tasks
-import ./app { App }
+import ./app { App, Loss }
 import ./save { Save }
-import ./save_folder { SaveFolder }
+import ./save_folder { Access }
 
 // The pause after a write. It spares the disk, and leaves most of a second for the next one.
 const rest = 200ms
+
+// The pause between a second game's tries at the folder, which it has to take within two seconds.
+const rest_while_waiting = 500ms
 
 const write_wanted = tasks.Notify.new()
 pub const write_ended = tasks.Notify.new()
@@ -22,6 +25,9 @@ pub shared port Autosave = Ledger {
   is_busy,
   begin_write,
   end_write,
+  may_replace,
+  note_loss,
+  take_loss,
 }
 
 pub type Ledger {
@@ -33,14 +39,22 @@ pub type Ledger {
   has_pending: Bool,
   has_hurry: Bool = false,
   is_writing: Bool = false,
-  has_failed: Bool = false,
+  // A game that's waiting for the folder counts as one whose last write failed.
+  has_failed: Bool,
+  // Taking over had to keep a save that didn't fit, and the screen hasn't been told.
+  loss: Loss? = none,
 }
 
-pub fn Ledger.new(opened: App, may_write: Bool) -> Ledger {
+pub fn Ledger.new(opened: App, access: Access?) -> Ledger {
   loaded = opened.to_save()
-
-  // A save that didn't fit is replaced at once, or the next start would report it again.
-  Ledger { may_write, latest: loaded, saved: loaded, has_pending: opened.loss is :old_save_kept }
+  Ledger {
+    may_write: access is not none,
+    latest: loaded,
+    saved: loaded,
+    // A save that didn't fit is replaced at once, or the next start would report it again.
+    has_pending: opened.loss is :old_save_kept,
+    has_failed: access is some(:waiting(_)),
+  }
 }
 
 fn Ledger.offer(edit self, take latest: Save) {
@@ -78,6 +92,17 @@ fn Ledger.end_write(edit self, take written: Save?) {
   write_ended.wake_all()
 }
 
+fn Ledger.may_replace(self, found: Save) -> Bool { @latest.covers(found, loaded: @saved) }
+
+fn Ledger.note_loss(edit self, loss: Loss?) { @loss = loss }
+
+fn Ledger.take_loss(edit self) -> Loss? { @loss.take() }
+
+// Brings the game up to date with what taking over has found.
+pub fn catch_up(edit game: App) {
+  if Autosave.take_loss() is some(loss) { game.loss = loss }
+}
+
 // Saves at once if it can. Returns whether every position, undo history and best is then as this
 // game last loaded or saved it.
 pub fn save_now(game: App) -> Bool {
@@ -89,27 +114,40 @@ pub fn save_now(game: App) -> Bool {
 }
 
 // Saves what's offered while `play` runs, and once more after it, even if a signal ended it.
-pub fn during<R>(folder: SaveFolder?, play: fn() -> R) -> R {
-  some(own) = folder else return play()
-  outcome = tasks.cancel_when(play, () => write_changes(own))
+pub fn during<R>(take first_access: Access?, play: fn() -> R) -> R {
+  var access = first_access else return play()
+  outcome = tasks.cancel_when_with(edit access, play, lent => write_changes(edit lent))
   Autosave.hurry()
-  if Autosave.is_pending() { as_cleanup(() => write_latest(own)) }
+  if Autosave.is_pending() { as_cleanup(() => write_latest(edit access)) }
   outcome
 }
 
-fn write_changes(folder: SaveFolder) {
-  while not tasks.is_canceled() and write_wanted.wait_until(() => Autosave.is_pending()) {
-    write_latest(folder)
-    _ = write_wanted.wait_until(rest, () => Autosave.is_hurried())
+fn write_changes(edit access: Access) {
+  while not tasks.is_canceled() {
+    if access is :own(_) and not write_wanted.wait_until(() => Autosave.is_pending()) { return }
+    write_latest(edit access)
+    pause = if access is :own(_) { rest } else { rest_while_waiting }
+    _ = write_wanted.wait_until(pause, () => Autosave.is_hurried())
   }
 }
 
-fn write_latest(folder: SaveFolder) {
+// A game that's waiting takes over first, if it can.
+fn write_latest(edit access: Access) {
   // Nothing counts as saved until it's on the disk.
   claim before Autosave.end_write(written) {
     if written is some(now) { io.save(_, now.encode(), _) returned _ }
   }
 
+  if access is :waiting(busy) {
+    _ = Autosave.begin_write()  // The player may move meanwhile, so what to write is asked again.
+    taken = busy.take_over(found => Autosave.may_replace(found)) catch _ { none }
+    if take taken is some((folder, loss)) {
+      access = :own(folder)
+      Autosave.note_loss(loss)
+    }
+  }
+
+  :own(folder) = access else return Autosave.end_write(none)
   latest = Autosave.begin_write()
   folder.write(latest) catch _ { return Autosave.end_write(none) }
   Autosave.end_write(latest)

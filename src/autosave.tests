@@ -162,7 +162,7 @@ test "q saves and quits at once, and undo carries on at the next sitting" with s
   })
 }
 
-test "a second game never writes, even after the first has ended" with scenarios {
+test "a second game never writes over moves that the first has saved since" with scenarios {
   scenarios.run(main.main, autostart: false, settings: ["XDG_STATE_HOME=state"], () => {
     first = Game.start()
     first.press("jl", " 2 moves")
@@ -187,8 +187,8 @@ test "of games that start together, just one saves" with scenarios {
     wait(1s)
     expect games.count(game => game.shows("not saved")) == 2
     writer = games.find_where(game => not game.shows("not saved")) else panic("none saves")
-    expect games[writer].end_by("q") == 0
     for game in games.filter(other => other != games[writer]) { expect game.end_by("kqy") == 0 }
+    expect games[writer].end_by("q") == 0
     expect saved_game().visit().move_count == 2 * (writer + 1)
   })
 }
@@ -297,5 +297,170 @@ test "Ctrl-Z saves first, since nothing is saved while the game is suspended" wi
     wait(50ms)
     game.process.signal(:kill)
     expect saved_game().visit().move_count == 2
+  })
+}
+
+// Returns a game that has saved two moves, and a second one that's waiting for its folder.
+fn two_games() -> (Game, Game) {
+  first = Game.start()
+  first.press("jl", " 2 moves")
+  wait(2s)
+  second = Game.start()
+  expect second.shows(" 2 moves") and second.shows("not saved")
+  (first, second)
+}
+
+fn Game.takes_over(self) -> Bool { becomes_true(2s, () => not @shows("not saved")) }
+
+test "a second game takes over unasked, and saves what was played in it" with scenarios {
+  scenarios.run(main.main, autostart: false, settings: ["XDG_STATE_HOME=state"], () => {
+    (first, second) = two_games()
+    second.press("xx", " 4 moves")
+    expect first.end_by("q") == 0 and second.takes_over()
+    second.process.signal(:kill)
+    position = saved_game().visit().board
+    expect floors.is_floored(Spot { x: 5, y: 4 }, position.discs, position.ground.pillars)
+
+    game = Game.start()
+    expect game.shows(" 4 moves")
+    game.press("uu", " 2 moves")
+    expect game.shows("to your east, pointing west and north.")
+  })
+}
+
+test "a second game takes over in the list, whichever signal ends the first" with scenarios {
+  scenarios.run(main.main, autostart: false, settings: ["XDG_STATE_HOME=state"], () => {
+    (first, second) = two_games()
+    second.press("xxklllllllllk\rkklg", "3 moves so far")
+    first.process.signal(each(:kill, :term))
+    expect second.takes_over() and second.shows("3 moves so far") and second.end_by("q") == 0
+
+    game = Game.start()
+    expect game.shows("Four Corners") and game.shows(" 3 moves")
+    game.press("g", "crossed in 15 moves")
+  })
+}
+
+test "a second game that's ending takes over at once" with scenarios {
+  scenarios.run(main.main, autostart: false, settings: ["XDG_STATE_HOME=state"], () => {
+    (first, second) = two_games()
+    second.press("x", " 3 moves")
+    expect first.end_by("q") == 0 and second.shows("not saved")
+    match each(0..3) {
+      0 => expect second.end_by("q") == 0
+      1 => expect second.end_by("\x03") == 130
+      else => {
+        second.process.signal(each(:hup, :int, :term))
+        expect second.process.wait_for_exit(500ms) is not none
+      }
+    }
+
+    expect Game.start().shows(" 3 moves")
+  })
+}
+
+test "the question stays when a second game takes over" with scenarios {
+  scenarios.run(main.main, autostart: false, settings: ["XDG_STATE_HOME=state"], () => {
+    (first, second) = two_games()
+    second.press("xq", question)
+    expect first.end_by("q") == 0
+    wait(2s)
+    expect second.shows(question) and not second.shows("not saved") and second.end_by("y") == 0
+    expect Game.start().shows(" 3 moves")
+  })
+}
+
+test "a held disc stays held, and the game that took over keeps the folder" with scenarios {
+  scenarios.run(main.main, autostart: false, settings: ["XDG_STATE_HOME=state"], () => {
+    (first, second) = two_games()
+    second.press("x ", "You hold")
+    expect first.end_by("\x03") == 130
+    wait(2s)
+    expect second.shows("You hold a wide disc to your east, pointing north-west and north-east.")
+    second.press("h", " 4 moves")
+    wait(2s)
+    position = saved_game().visit().board
+    expect position.player == Spot { x: 1, y: 5 }
+    expect position.discs.any(disc => disc.at == Spot { x: 2, y: 5 })
+
+    third = Game.start()
+    expect third.shows(" 4 moves") and third.shows("not saved")
+  })
+}
+
+test "a replay carries on when a second game takes over" with scenarios {
+  scenarios.run(main.main, autostart: false, settings: ["XDG_STATE_HOME=state"], () => {
+    (first, second) = two_games()
+    second.press("xs", "move 0 of 15")
+    first.process.signal(:kill)
+    wait(2200ms)
+    expect second.shows("move 6 of 15") and not second.shows("not saved")
+    expect saved_game().visit().move_count == 3
+  })
+}
+
+test "of several waiting games just one takes over, and the other has the next turn"
+    with scenarios {
+  scenarios.run(main.main, autostart: false, settings: ["XDG_STATE_HOME=state"], () => {
+    (first, second) = two_games()
+    third = Game.start()
+    expect first.end_by("q") == 0
+    wait(2s)
+    (owner, waiter) = if third.shows("not saved") { (second, third) } else { (third, second) }
+    expect waiter.shows("not saved") and not owner.shows("not saved")
+    wait(3s)
+    expect waiter.shows("not saved") and not owner.shows("not saved")
+    expect owner.end_by("q") == 0 and waiter.takes_over()
+  })
+}
+
+test "a game that couldn't reach its save never writes, even once it could" with scenarios {
+  scenarios.run(main.main, autostart: false, settings: ["XDG_STATE_HOME=state"], () => {
+    write_file("state", "a plain file")
+    game = Game.start()
+    main_host().edit_disk(disk => { _ = disk.files.swap_remove("state") })
+    game.press("k", " 1 move")
+    wait(3s)
+    game.press("q", question)
+    expect game.shows("not saved") and game.end_by("y") == 0
+    expect main_host().edit_disk(disk => disk.files.is_empty() and not disk.is_folder("state"))
+  })
+}
+
+test "a game that would lose the first's crossing waits on, and holds up no other" with scenarios {
+  scenarios.run(main.main, autostart: false, settings: ["XDG_STATE_HOME=state"], () => {
+    (first, second) = two_games()
+    expect first.end_by("xxklllllllllkq") == 0
+    wait(3s)
+    expect second.shows("not saved") and second.shows(" 2 moves")
+
+    third = Game.start()
+    expect third.takes_over() and third.end_by("q") == 0
+    expect if each(true, false) { second.end_by("q") == 0 } else { second.end_by("x\x03") == 130 }
+    expect Game.start().shows("Crossed in 15 moves.")
+  })
+}
+
+test "a game that has taken over says that it isn't saved until it is" with scenarios {
+  scenarios.run(main.main, autostart: false, settings: ["XDG_STATE_HOME=state"], () => {
+    (first, second) = two_games()
+    second.press("x", " 3 moves")
+    set_disk_fault(:full)
+    first.process.signal(:kill)
+    expect not second.takes_over()
+    set_disk_fault(:ok)
+    second.press("x", " 4 moves")
+    expect second.takes_over() and saved_game().visit().move_count == 4
+  })
+}
+
+test "a save that has gone bad is kept and reported when a second game takes over" with scenarios {
+  scenarios.run(main.main, autostart: false, settings: ["XDG_STATE_HOME=state"], () => {
+    (first, second) = two_games()
+    write_file(save_path, "junk")
+    expect first.end_by("q") == 0 and second.takes_over() and second.shows(apology)
+    expect read_file_bytes("{save_path}.old-1") == "junk".bytes
+    expect saved_game().visit().move_count == 2
+    second.press("x", "A wide disc to your east")
   })
 }

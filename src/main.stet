@@ -15,7 +15,11 @@ import ./save_folder
 import ./view
 
 // There's no other way to change a file.
-claim never uses files except [save_folder.open, save_folder.SaveFolder.write]
+claim never uses files except [
+  save_folder.open,
+  save_folder.BusyFolder.take_over,
+  save_folder.SaveFolder.write,
+]
 
 // Push and turn notched discs until they suggest a shape, then walk across it.
 data Options is cli.Cli {}
@@ -26,11 +30,11 @@ const time_to_stop = 5s
 // Opens the saved game, and runs the view until it ends.
 fn play() -> ui.Ending {
   (opened, access) = save_folder.open()
-  folder = if take access is some(:own(own)) { own } else { none }
   var app = opened
   options = ui.Options { uses_mouse: false, uses_alt: false, redraw_on: autosave.write_ended }
-  with Autosave = Ledger.new(app, may_write: folder is not none) {
-    autosave.during(folder, () => ui.run(edit app, options, (edit draft, edit provider) => {
+  with Autosave = Ledger.new(app, access) {
+    autosave.during(access, () => ui.run(edit app, options, (edit draft, edit provider) => {
+      autosave.catch_up(edit draft)
       with ui.View = edit provider { view.show(edit draft) }
       Autosave.offer(draft.to_save())
     }))

@@ -32,6 +32,16 @@ pub data Record {
   best_route: List<Change>,
 }
 
+// Returns whether undo goes back through all of the other's history, and the best is as good.
+pub fn Record.includes(self, other: Record) -> Bool {
+  @history.first_items(other.history.size) == other.history and is_as_good(@best, other.best)
+}
+
+pub fn is_as_good(best: Size?, other: Size?) -> Bool {
+  moves = other else return true
+  best is some(fewest) and fewest <= moves
+}
+
 pub fn Progress.new(take start: Board) -> Progress { Progress { visit: Visit.new(start) } }
 
 // Changes the visit, and records it if the player is then at the door.

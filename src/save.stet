@@ -27,3 +27,11 @@ pub fn Save.progress_in(self, gallery: Gallery) -> Progress {
   record = @records.get(gallery.title) else return Progress.new(gallery.start)
   Progress.restore(gallery.start, record) else Progress.new(gallery.start)
 }
+
+// Returns whether this game, which began from `loaded`, has all that others have saved since then.
+pub fn Save.covers(self, found: Save, loaded: Save) -> Bool {
+  found.records.all((title, theirs) => {
+    loaded.records.get(title) == theirs
+      or (@records.get(title) is some(ours) and ours.includes(theirs))
+  })
+}

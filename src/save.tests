@@ -11,6 +11,8 @@ fn App.play(edit self, keys: Str) {
       'k' => :step(:north)
       'l' => :step(:east)
       'x' => :turn(:clockwise)
+      'u' => :undo
+      'r' => :restart
       else => panic("{key} isn't a move")
     })
   }
@@ -103,4 +105,31 @@ test "a game of 20,000 moves comes back, and can be undone" {
   reopened.act(:undo)
   expect reopened.visit().move_count == 19_999
   expect reopened.visit().board.player == Spot { x: 2, y: 4 }
+}
+
+fn save_after(keys: Str) -> Save {
+  var game = App.new()
+  game.play(keys)
+  game.to_save()
+}
+
+test "a game covers another's save only if it has every move and best that's new there" {
+  crossed_and_undone = "xxklllllllllk" + "u".repeat(13)
+  (ours, theirs, is_covered) = each(
+    ("uuk", "", true),
+    ("x", "xu", true),
+    ("x", "x", true),
+    ("xxr", "x", true),
+    ("", "u", true),
+    ("", "uu", true),
+    ("", "x", false),
+    ("", "r", false),
+    ("x", "h", false),
+    ("uu", "x", false),
+    ("x", crossed_and_undone[..], false),
+    ("hlxxklllllllllk", crossed_and_undone[..], false),
+    ("xxklllllllllk", "hl" + crossed_and_undone + "uu", true),
+  )
+
+  expect save_after("jl" + ours).covers(save_after("jl" + theirs), save_after("jl")) == is_covered
 }

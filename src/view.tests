@@ -4,7 +4,7 @@ import ./grid { Spot }
 import ./inked
 
 // These games can't save. autosave.tests plays those that can.
-with Autosave = Ledger.new(App.new(), may_write: false)
+with Autosave = Ledger.new(App.new(), access: none)
 
 const first_solution = "jlxxklllllllllk"
 
