@@ -4,7 +4,7 @@ must not panic
 import ./galleries { Gallery }
 import ./progress { Progress, Record }
 import ./replay { Replay }
-import ./save { Save }
+import ./save { Records, Save }
 import ./save_rule
 import ./visit { Action, Visit }
 import ./visit_rule
@@ -72,6 +72,18 @@ pub fn App.to_save(self) -> Save {
   }
 
   Save { open: @gallery().title, records }
+}
+
+// Takes in what another game has saved, from `Save.news_in`. That gives only records that fit and
+// worsen no best.
+pub fn App.take_in(edit self, news: Records) {
+  for index, gallery in galleries.all {
+    if news.get(gallery.title) is some(record)
+        and Progress.restore(gallery.start, record) is some(further)
+        and progress.is_as_good(further.best, @progress[index].best) {
+      @progress[index] = further
+    }
+  }
 }
 
 pub fn App.gallery(self) -> read Gallery { galleries.all[@current] }

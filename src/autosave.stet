@@ -2,7 +2,7 @@
 import io
 import tasks
 import ./app { App, Loss }
-import ./save { Save }
+import ./save { Records, Save }
 import ./save_folder { Access }
 
 // The pause after a write. It spares the disk, and leaves most of a second for the next one.
@@ -25,9 +25,9 @@ pub shared port Autosave = Ledger {
   is_busy,
   begin_write,
   end_write,
-  may_replace,
+  accept,
   note_loss,
-  take_loss,
+  take_findings,
 }
 
 pub type Ledger {
@@ -41,7 +41,9 @@ pub type Ledger {
   is_writing: Bool = false,
   // A game that's waiting for the folder counts as one whose last write failed.
   has_failed: Bool,
-  // Taking over had to keep a save that didn't fit, and the screen hasn't been told.
+  // What taking over has found, until the screen takes it: the records that other games have saved,
+  // which every write has to include, and whether a save that didn't fit was kept.
+  news: Records = Map(),
   loss: Loss? = none,
 }
 
@@ -80,9 +82,9 @@ fn Ledger.is_hurried(self) -> Bool { @has_hurry }
 
 fn Ledger.is_busy(self) -> Bool { @may_write and (@has_pending or @is_writing) }
 
-fn Ledger.begin_write(edit self) -> Save {
+fn Ledger.begin_write(edit self) -> (Save, Records) {
   (@has_pending, @has_hurry, @is_writing) = (false, false, true)
-  @latest
+  (@latest, @news)
 }
 
 // `written` is none if the write failed.
@@ -92,15 +94,29 @@ fn Ledger.end_write(edit self, take written: Save?) {
   write_ended.wake_all()
 }
 
-fn Ledger.may_replace(self, found: Save) -> Bool { @latest.covers(found, loaded: @saved) }
+// Returns whether this game may write over the save that it has found.
+fn Ledger.accept(edit self, found: Save) -> Bool {
+  @news = @latest.news_in(found, loaded: @saved) else return false
+  true
+}
 
 fn Ledger.note_loss(edit self, loss: Loss?) { @loss = loss }
 
-fn Ledger.take_loss(edit self) -> Loss? { @loss.take() }
+fn Ledger.take_findings(edit self) -> (Records, Loss?) {
+  if not @news.is_empty() {
+    @saved = @saved.taking_in(@news)
+    @offer(@latest.taking_in(@news))
+  }
 
-// Brings the game up to date with what taking over has found.
+  (replace(edit @news, Map()), @loss.take())
+}
+
+// Brings the game up to date with what taking over has found. This has to come before each key, or
+// that could be played in a gallery that's out of date.
 pub fn catch_up(edit game: App) {
-  if Autosave.take_loss() is some(loss) { game.loss = loss }
+  (news, loss) = Autosave.take_findings()
+  game.take_in(news)
+  if loss is not none { game.loss = loss }
 }
 
 // Saves at once if it can. Returns whether every position, undo history and best is then as this
@@ -135,12 +151,15 @@ fn write_changes(edit access: Access) {
 fn write_latest(edit access: Access) {
   // Nothing counts as saved until it's on the disk.
   claim before Autosave.end_write(written) {
-    if written is some(now) { io.save(_, now.encode(), _) returned _ }
+    if written is some(now) {
+      last Autosave.begin_write() returned (_, news)
+        and io.save(_, now.taking_in(news).encode(), _) returned _
+    }
   }
 
   if access is :waiting(busy) {
     _ = Autosave.begin_write()  // The player may move meanwhile, so what to write is asked again.
-    taken = busy.take_over(found => Autosave.may_replace(found)) catch _ { none }
+    taken = busy.take_over(found => Autosave.accept(found)) catch _ { none }
     if take taken is some((folder, loss)) {
       access = :own(folder)
       Autosave.note_loss(loss)
@@ -148,7 +167,7 @@ fn write_latest(edit access: Access) {
   }
 
   :own(folder) = access else return Autosave.end_write(none)
-  latest = Autosave.begin_write()
-  folder.write(latest) catch _ { return Autosave.end_write(none) }
+  (latest, news) = Autosave.begin_write()
+  folder.write(latest.taking_in(news)) catch _ { return Autosave.end_write(none) }
   Autosave.end_write(latest)
 }

@@ -464,3 +464,55 @@ test "a save that has gone bad is kept and reported when a second game takes ove
     second.press("x", "A wide disc to your east")
   })
 }
+
+test "what the first game has saved in another gallery is taken in" with scenarios {
+  scenarios.run(main.main, autostart: false, settings: ["XDG_STATE_HOME=state"], () => {
+    (first, second) = two_games()
+    second.press("gj\rkklg", "3 moves so far")
+    expect first.end_by("xxklllllllllkq") == 0
+    match each(0..3) {
+      0 => expect second.end_by("q") == 0
+      1 => expect second.end_by("\x03") == 130
+      else => {
+        expect second.takes_over() and second.shows("crossed in 15 moves")
+        second.press("k\ru", " 14 moves")
+        expect second.end_by("kgj\rq") == 0
+      }
+    }
+
+    game = Game.start()
+    expect game.shows("Four Corners") and game.shows(" 3 moves")
+    game.press("gk\r", "Crossed in 15 moves.")
+  })
+}
+
+test "a game that's behind in its open gallery takes over once it has left it" with scenarios {
+  scenarios.run(main.main, autostart: false, settings: ["XDG_STATE_HOME=state"], () => {
+    (first, second) = two_games()
+    expect first.end_by("xxq") == 0 and not second.takes_over() and second.shows(" 2 moves")
+    second.press("gj\r", "Four Corners")
+    expect second.takes_over()
+    second.press("gk\r", " 4 moves")
+  })
+}
+
+test "whatever fails while two games take over, nothing that was saved is lost" with scenarios {
+  scenarios.run(main.main, autostart: false, settings: ["XDG_STATE_HOME=state"], () => {
+    (first, second) = two_games()
+    third = Game.start()
+    second.press("gj\rkkl", " 3 moves")
+    third.press("gjj\rk", " 1 move")
+    first.press("xx", " 4 moves")
+    wait(1s)
+    statuses = simulate(() => {
+      first.process.signal(:kill)
+      for game in [second, third] { game.process.type_text("q") }
+      [second, third].map(game => game.process.wait_for_exit(5s))
+    })
+
+    scenarios.power_loss()
+    counts = saved_game().progress.map(progress => progress.visit.move_count)
+    expect counts[0] == 4
+    expect (statuses[0] != 0 or counts[1] == 3) and (statuses[1] != 0 or counts[2] == 1)
+  })
+}

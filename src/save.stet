@@ -5,6 +5,8 @@ import ./galleries { Gallery }
 import ./progress { Progress, Record }
 
 // Galleries go by their titles. One that's as it began has no record.
+pub type Records = Map<Text, Record>
+
 pub data Save { open: Text, records: Map<Text, Record> }
 pub Save is Bytes { is_saved = true }
 
@@ -28,10 +30,24 @@ pub fn Save.progress_in(self, gallery: Gallery) -> Progress {
   Progress.restore(gallery.start, record) else Progress.new(gallery.start)
 }
 
-// Returns whether this game, which began from `loaded`, has all that others have saved since then.
-pub fn Save.covers(self, found: Save, loaded: Save) -> Bool {
-  found.records.all((title, theirs) => {
-    loaded.records.get(title) == theirs
-      or (@records.get(title) is some(ours) and ours.includes(theirs))
-  })
+// Returns the records that this game, which began from `loaded`, has to take in before it may write
+// over `found`. It's none if that would lose either game's progress, or change the open gallery.
+pub fn Save.news_in(self, found: Save, loaded: Save) -> Records? {
+  var news = Records()
+  for title, theirs in found.records {
+    before: read Record? = loaded.records.get(title)
+    ours: read Record? = @records.get(title)
+    if before == theirs or (ours is some(played) and played.includes(theirs)) { continue }
+    if ours != before or title == @open { return none }
+    if ours is some(played) and not progress.is_as_good(theirs.best, played.best) { return none }
+    news[title] = theirs
+  }
+
+  news
+}
+
+pub fn Save.taking_in(self, news: Records) -> Save {
+  var records = copy @records
+  for title, record in news { records[title] = record }
+  Save { open: @open, records }
 }

@@ -113,7 +113,7 @@ fn save_after(keys: Str) -> Save {
   game.to_save()
 }
 
-test "a game covers another's save only if it has every move and best that's new there" {
+test "in the open gallery, a game may replace a save only if it has every move and best that's new there" {
   crossed_and_undone = "xxklllllllllk" + "u".repeat(13)
   (ours, theirs, is_covered) = each(
     ("uuk", "", true),
@@ -131,5 +131,66 @@ test "a game covers another's save only if it has every move and best that's new
     ("xxklllllllllk", "hl" + crossed_and_undone + "uu", true),
   )
 
-  expect save_after("jl" + ours).covers(save_after("jl" + theirs), save_after("jl")) == is_covered
+  news = save_after("jl" + ours).news_in(save_after("jl" + theirs), loaded: save_after("jl"))
+  expect news == if is_covered { Records() } else { none }
+}
+
+test "another gallery is taken in, unless both games have played there or its best is worse" {
+  loaded = sample().to_save()
+  var ours = sample(), theirs = sample()
+  theirs.open(0)
+  theirs.play("rk")
+  expect ours.to_save().news_in(theirs.to_save(), loaded)?.keys() == ["Three Notches"]
+  expect ours.to_save().news_in(save_after("k"), loaded) is none
+
+  ours.open(0)
+  ours.play("u")
+  ours.open(1)
+  expect ours.to_save().news_in(theirs.to_save(), loaded) is none
+}
+
+// With few galleries, two games often meet in one.
+type FirstThree = Int where 0 <= it < 3
+type Turns = List<(FirstThree, List<Action>)>
+
+fn sample_after(turns: Turns) -> App {
+  var game = sample()
+  for (index, actions) in turns {
+    game.open(index)
+    for action in actions { game.act(action) }
+  }
+
+  game
+}
+
+test "taking over loses nothing that either game has played" (
+  our_turns: Turns,
+  their_turns: Turns,
+) {
+  (loaded, ours, theirs) = (sample(), sample_after(our_turns), sample_after(their_turns))
+  news = ours.to_save().news_in(theirs.to_save(), loaded.to_save()) else {
+    expect [0, 1, 2].any(index => {
+      theirs.progress[index].record() != loaded.progress[index].record()
+        and (index == ours.current
+          or ours.progress[index].record() != loaded.progress[index].record())
+    })
+
+    return
+  }
+
+  var after = copy ours
+  after.take_in(news)
+  expect after.to_save() == ours.to_save().taking_in(news) and after.visit() == ours.visit()
+  for index, now in after.progress {
+    before = loaded.progress[index].record()
+    if ours.progress[index].record() != before { expect now == ours.progress[index] }
+
+    saved = theirs.progress[index]
+    if saved.best is some(best) { expect now.best is some(fewest) and fewest <= best }
+    if saved.record() != before {
+      var undone = copy now.visit
+      while undone.past.size > saved.visit.past.size { undone.undo() }
+      expect undone.board == saved.visit.board and undone.past == saved.visit.past
+    }
+  }
 }
