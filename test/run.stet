@@ -1,14 +1,15 @@
 // Plays the first gallery and a long game in the built program, PROGRAM, on a terminal of its own.
-// Then it reopens that game, after q and after a kill. MOVES is its length, in whole hundreds.
+// Then it reopens that game, after q and after a kill, and has a second game take it over. MOVES is
+// its length, in whole hundreds.
 import exec
 import settings
 import tasks
 import extra/tui
 
 // `screen` is a terminal emulator, which plays the program's output.
-type Game { child: exec.Child, screen: tui.Pane }
+type Game { child: exec.Child, screen: tui.Pane, is_waiting: Bool }
 
-fn Game.start() -> Game {
+fn Game.start(is_waiting: Bool = false) -> Game {
   program = settings.program("PROGRAM") else panic("PROGRAM isn't set")
   options = exec.Start {
     input: :terminal,
@@ -21,19 +22,30 @@ fn Game.start() -> Game {
   }
 
   :started(child) = exec.start(program, options) else panic("it didn't start")
-  Game { child, screen: tui.Pane.new(80, 24, 0) }
+  Game { child, screen: tui.Pane.new(80, 24, 0), is_waiting }
+}
+
+fn Game.shows(self, text: Str) -> Bool { @screen.frame(0).text().contains(text) }
+
+fn Game.read_more(edit self, awaited: Str) {
+  terminal = Exec.stream(@child, :input) else panic("it has no terminal")
+  output = tasks.limit_waits(10s, () => terminal.next()) catch _ { none }
+  _ = @screen.push(output else panic("it didn't show {awaited}, but {@screen.frame(0).text()}"))
 }
 
 // Types the keys, and waits for the screen to show the text.
 fn Game.press(edit self, keys: Str, text: Str) {
   terminal = Exec.stream(@child, :input) else panic("it has no terminal")
   terminal.add(keys.bytes)
-  while not @screen.frame(0).text().contains(text) {
-    output = tasks.limit_waits(10s, () => terminal.next()) catch _ { none }
-    _ = @screen.push(output else panic("it didn't show {text}, but {@screen.frame(0).text()}"))
-  }
+  while not @shows(text) { @read_more(text) }
+  if @shows("not saved") != @is_waiting { panic("its warning is wrong: {@screen.frame(0).text()}") }
+}
 
-  if @screen.frame(0).text().contains("not saved") { panic("it can't save") }
+fn Game.await_take_over(edit self) {
+  started = Clock.monotonic()
+  while @shows("not saved") { @read_more("that it's saved") }
+  if Clock.monotonic() - started > 2s { panic("it took over two seconds to take over") }
+  @is_waiting = false
 }
 
 fn Game.quit(edit self) {
@@ -77,5 +89,32 @@ fn main() {
   var third = Game.start()
   third.press("", count(moves + 1))
   third.press("g", "crossed in 15 moves")
+  third.quit()
+
+  take_over(moves + 1)
+}
+
+// The saved game has this many moves, and a disc is at hand.
+fn take_over(moves: Int) {
+  var first = Game.start()
+  first.press("", count(moves))
+  var second = Game.start(is_waiting: true)
+  second.press("", count(moves))
+
+  // A game that's suspended still has the folder.
+  if not Exec.signal(first.child, :stop, false) is :done { panic("it can't be suspended") }
+  second.press("x", count(moves + 1))
+  _ = tasks.sleep(3s)
+  second.press("q", "Quit and lose your progress?")
+  var onlooker = Game.start(is_waiting: true)
+  onlooker.press("", count(moves))
+  onlooker.quit()
+
+  _ = take first
+  second.await_take_over()
+  _ = take second
+
+  var third = Game.start()
+  third.press("", count(moves + 1))
   third.quit()
 }
