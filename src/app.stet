@@ -77,6 +77,11 @@ pub fn App.to_save(self) -> Save {
 // Takes in what another game has saved, from `Save.news_in`. That gives only records that fit and
 // worsen no best.
 pub fn App.take_in(edit self, news: Records) {
+  claim identical(self, App { ..old self, progress: @progress })
+  claim every index, earlier in old @progress {
+    if not news.has(galleries.all[index].title) { @progress[index] == earlier }
+  }
+
   for index, gallery in galleries.all {
     if news.get(gallery.title) is some(record)
         and Progress.restore(gallery.start, record) is some(further)

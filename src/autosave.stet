@@ -96,6 +96,8 @@ fn Ledger.end_write(edit self, take written: Save?) {
 
 // Returns whether this game may write over the save that it has found.
 fn Ledger.accept(edit self, found: Save) -> Bool {
+  claim if result { @latest.news_in(found, @saved) == @news } else { @news == old @news }
+
   @news = @latest.news_in(found, loaded: @saved) else return false
   true
 }
@@ -154,6 +156,14 @@ fn write_latest(edit access: Access) {
     if written is some(now) {
       last Autosave.begin_write() returned (_, news)
         and io.save(_, now.taking_in(news).encode(), _) returned _
+    }
+  }
+
+  // A waiting game writes only with the lock, and only over a save that the ledger has accepted.
+  claim before io.save(_, _, _) { old access is :own(_) or io.lock returned _ }
+  claim after io.read(_, _) returned contents {
+    if access is :own(_) and Save.decode(contents) is some(found) {
+      Autosave.accept(App.restore(found).to_save()) returned true
     }
   }
 

@@ -3,6 +3,7 @@ import bytes { Bytes }
 import crc
 import ./galleries { Gallery }
 import ./progress { Progress, Record }
+import ./save_rule
 
 // Galleries go by their titles. One that's as it began has no record.
 pub type Records = Map<Text, Record>
@@ -33,6 +34,23 @@ pub fn Save.progress_in(self, gallery: Gallery) -> Progress {
 // Returns the records that this game, which began from `loaded`, has to take in before it may write
 // over `found`. It's none if that would lose either game's progress, or change the open gallery.
 pub fn Save.news_in(self, found: Save, loaded: Save) -> Records? {
+  claim (result is not none) == every title: Text {
+    if save_rule.is_behind(self, found, loaded, title) {
+      save_rule.can_give_way(self, found, loaded, title)
+    }
+  }
+
+  claim if result is some(taken) {
+    every title: Text {
+      taken.get(title)
+        == if save_rule.is_behind(self, found, loaded, title) {
+          found.records.get(title)
+        } else {
+          none
+        }
+    }
+  }
+
   var news = Records()
   for title, theirs in found.records {
     before: read Record? = loaded.records.get(title)
@@ -47,6 +65,11 @@ pub fn Save.news_in(self, found: Save, loaded: Save) -> Records? {
 }
 
 pub fn Save.taking_in(self, news: Records) -> Save {
+  claim result.open == @open
+  claim every title: Text {
+    result.records.get(title) == if news.has(title) { news.get(title) } else { @records.get(title) }
+  }
+
   var records = copy @records
   for title, record in news { records[title] = record }
   Save { open: @open, records }

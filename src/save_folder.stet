@@ -50,6 +50,19 @@ pub fn open() -> (App, Access?) {
 // Returns the right to write, if the folder is free and `may_replace` agrees to what can be
 // restored of the save that's there now. The loss says whether that save had to be kept.
 pub fn BusyFolder.take_over(self, may_replace: fn(Save) -> Bool) -> (SaveFolder, Loss?)? {
+  claim never uses files except [files.read, io.lock, io.save_new, may_replace]
+
+  // As at the start, it reads and writes only with the lock, and over what it has restored or kept.
+  claim before io.read(_, _) { io.lock returned _ }
+  claim before io.save_new(_, _, _) { io.lock returned _ }
+  claim if succeeds and result is not none { io.lock returned _ and io.read never failed }
+  claim after io.read(_, _) returned contents {
+    if succeeds and result is not none {
+      (Save.decode(contents) is some(saved) and App.restore(saved).to_save() == saved)
+        or io.save_new(_, contents, _) returned _
+    }
+  }
+
   folder = SaveFolder { path: @path, lock: io.lock("{@path}/", lock_patience), locked: @seen }
   folder.check_in_place()
   contents = read_save(@path) else return (folder, none)

@@ -2,7 +2,7 @@
 // proved to follow this, so keep them apart.
 import ./app { App }
 import ./board { Board }
-import ./progress { Progress }
+import ./progress { Progress, Record }
 import ./save { Save }
 import ./visit { Change, Visit }
 import ./visit_rule
@@ -58,6 +58,44 @@ pub spec fn is_unchanged(before: Progress, after: Progress) -> Bool {
     and after.visit.board == before.visit.board
     and after.visit.move_count == before.visit.move_count
     and after.visit.past == before.visit.past
+}
+
+// Undo goes back through every saved move, and no saved crossing was shorter.
+pub spec fn has_all_of(kept: Record?, saved: Record) -> Bool {
+  kept is some(record)
+    and saved.history.size <= record.history.size
+    and record.history[..saved.history.size] == saved.history
+    and if saved.best is some(best) { record.best is some(fewest) and fewest <= best }
+}
+
+// Another game has saved something in this gallery that ours has never had.
+pub spec fn is_behind(ours: Save, found: Save, loaded: Save, title: Text) -> Bool {
+  found.records.get(title) is some(theirs)
+    and loaded.records.get(title) != theirs
+    and not has_all_of(ours.records.get(title), theirs)
+}
+
+// The gallery isn't open, is as it was loaded, and has no best that's better than the saved one.
+pub spec fn can_give_way(ours: Save, found: Save, loaded: Save, title: Text) -> Bool {
+  title != ours.open
+    and ours.records.get(title) == loaded.records.get(title)
+    and if ours.records.get(title) is some(record) and record.best is some(best) {
+      found.records.get(title) is some(theirs) and theirs.best is some(fewest) and fewest <= best
+    }
+}
+
+pub proof fn taking_over_loses_nothing(ours: Save, found: Save, loaded: Save, title: Text) {
+  // What another game has saved since this one loaded is still there.
+  claim if ours.news_in(found, loaded) is some(news) and found.records.get(title) is some(theirs) {
+    loaded.records.get(title) == theirs
+      or has_all_of(ours.taking_in(news).records.get(title), theirs)
+  }
+
+  // So is what this game has played, or has open.
+  claim if ours.news_in(found, loaded) is some(news)
+      and (title == ours.open or ours.records.get(title) != loaded.records.get(title)) {
+    ours.taking_in(news).records.get(title) == ours.records.get(title)
+  }
 }
 
 pub proof fn legal_play_begins_legally(start: Board, history: [Change], size: Int) {
