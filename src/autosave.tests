@@ -486,10 +486,13 @@ test "what the first game has saved in another gallery is taken in" with scenari
   })
 }
 
-test "a game that's behind in its open gallery takes over once it has left it" with scenarios {
+test "a game that's behind in a gallery takes over once it has undone and left it" with scenarios {
   scenarios.run(main.main, autostart: false, settings: ["XDG_STATE_HOME=state"], () => {
     (first, second) = two_games()
-    expect first.end_by("xxq") == 0 and not second.takes_over() and second.shows(" 2 moves")
+    second.press("h", " 3 moves")
+    expect first.end_by("xxq") == 0 and not second.takes_over()
+    second.press("u", " 2 moves")
+    expect not second.takes_over() and second.shows(" 2 moves")
     second.press("gj\r", "Four Corners")
     expect second.takes_over()
     second.press("gk\r", " 4 moves")
