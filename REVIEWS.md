@@ -47,3 +47,44 @@ game, and then a second is started.
   `progress`, or delete its folder. The game doesn't say "not saved", and `q` ends it with status 0
   and writes nothing, so all progress is lost, though the game still had it. Rules 10 and 17 read as
   if that couldn't happen.
+
+## 2027-01-09: play, the galleries, the keys and a slow disk (at 236ff5b)
+I looked where the review above didn't, and found one bug, which needs a slow disk. I found none in
+play. The code hasn't changed since that review, and I didn't try its two bugs again.
+
+I wrote a separate model of the rules, and compared the built program's screen with it through
+38,000 keys and 64 reopenings, in all twelve galleries and four window sizes. The counts, dots,
+positions and gold disc always agreed, and so did the status line, which I compared from 80 columns
+up. A search of every position found no crossing shorter than any gallery's supplied solution.
+
+I also tried Esc, Alt and function keys, the list's paging keys, resizing during a replay, 256, 16
+and no colors, 28 odd or linked places for the save, and starts without a terminal. I opened a save
+in a build with changed maps and a changed title, and got it back from `progress.old-1`. With 60,000
+moves to undo, a key took 5 ms and opening took 0.15 s.
+
+### Bugs
+**1. On a slow disk, play goes unsaved for many seconds, and the game never says "not saved".**
+- Input: with no save, start the game with each `fsync` delayed, as a busy disk or a stalled network
+  home would: `strace -f -o /dev/null -e inject=fsync:delay_enter=3000ms tmp/main`. Once it has
+  opened, type `jlxxklllllllllk` at ten keys a second. Wait five seconds, send the game SIGKILL, and
+  reopen it.
+- Right: either it reopens with "Crossed in 15 moves", or "not saved" was showing before the kill.
+  The ticket's second "must hold", which is rule 17 in NOTES.md, says "A game that doesn't say 'not
+  saved' has saved all but my last second of play."
+- Seen: "not saved" never showed, and the game reopened with 1 move and no best, in 3 runs of 3.
+  A delay of 1 s, with the kill 1.1 s after the last key, did the same. With 300 ms nothing was lost.
+- It doesn't take a kill. With the 3 s delay, SIGTERM two seconds after the last key also left 1 move
+  and no best, though NOTES.md says that a change is saved before the game ends by SIGTERM. `q` and
+  Ctrl-C did save, after waiting 10 s and 6 s.
+
+### For the owner to decide
+- **A relative `XDG_STATE_HOME` gives each working folder a save of its own.** With
+  `XDG_STATE_HOME=state`, cross a gallery, quit, and start the game from another folder. It has 0
+  moves and no warning, and the progress stays behind in the first folder. An unexpanded `~/.state`
+  makes a folder named `~`. This follows README.md, but the XDG convention is to ignore such a value.
+- **With `NO_COLOR`, land and floor look the same.** Both are blank with a dot, so A Borrowed Corner's
+  "Step ashore before you take it back" has no visible shore beside the floor. No disc is gold or red
+  either. README.md speaks only of 16 colors.
+- **A paste whose end never arrives locks the keyboard.** After the bytes `ESC [200~ab`, no key did
+  anything in the 14 s that I waited, not even Ctrl-C. I sent those bytes by hand, and haven't seen a
+  terminal do it.
