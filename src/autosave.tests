@@ -519,3 +519,32 @@ test "whatever fails while two games take over, nothing that was saved is lost" 
     expect (statuses[0] != 0 or counts[1] == 3) and (statuses[1] != 0 or counts[2] == 1)
   })
 }
+
+test "a bad save that's found on another screen is reported on the return to play" with scenarios {
+  scenarios.run(main.main, autostart: false, settings: ["XDG_STATE_HOME=state"], () => {
+    (first, second) = two_games()
+    (keys, heading, keys_there) =
+      each(("xg", "3 moves so far", "j"), ("x?", "esc back", ""), ("xs", "move 0 of 15", ""))
+
+    second.press(keys, heading)
+    write_file(save_path, "junk")
+    first.process.signal(:kill)
+    wait(2s)
+    second.press(keys_there + "\x1b", "z x turn")
+    expect second.shows(apology) and read_file_bytes("{save_path}.old-1") == "junk".bytes
+    second.press("x", "A wide disc to your east")
+  })
+}
+
+test "a bad save is reported before the next key, even if the write after it is slow"
+    with scenarios {
+  scenarios.run(main.main, autostart: false, settings: ["XDG_STATE_HOME=state"], () => {
+    (first, second) = two_games()
+    write_file(save_path, "junk")
+    set_disk_fault(:slow(1s))
+    first.process.signal(:kill)
+    wait(3s)
+    expect read_file_bytes("{save_path}.old-1") == "junk".bytes
+    expect second.shows(apology) and second.shows("not saved")
+  })
+}
