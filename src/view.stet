@@ -121,6 +121,9 @@ pub fn show(edit app: App) {
     }
   }
 
+  // Only the play screen reports dropped progress, so no other may take that report away.
+  claim if old app.screen is not :playing { app.loss == old app.loss }
+
   ui.intercept_keys(event => {
     if event is :key(_, _) { app.loss = none }
 
