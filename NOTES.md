@@ -111,4 +111,5 @@
   Otherwise it goes on waiting, and leaves the folder free for others.
 - Moves that the other game only undid come back, since this game still has them.
 - A save that can't all be restored when it's taken over is kept first, and the status line says so
-  until the next key. If it can't be read or kept, the game goes on waiting.
+  until the next key in play. Keys in the list, the help or a replay leave that for the return. If
+  it can't be read or kept, the game goes on waiting.

@@ -22,7 +22,7 @@ pub type App {
   pub screen: Screen = :playing,
   // The question is shown over the screen, which waits for the answer.
   pub is_asking_to_quit: Bool = false,
-  // The player is told of this until the first key.
+  // The player is told of this until the next key in play, since no other screen shows it.
   pub loss: Loss? = none,
 }
   claim @progress.size == galleries.all.size

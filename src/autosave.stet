@@ -12,7 +12,9 @@ const rest = 200ms
 const rest_while_waiting = 500ms
 
 const write_wanted = tasks.Notify.new()
-pub const write_ended = tasks.Notify.new()
+
+// The saving task has something new for the screen.
+pub const changed = tasks.Notify.new()
 
 // What the screen and the saving task know about each other.
 pub shared port Autosave = Ledger {
@@ -91,7 +93,7 @@ fn Ledger.begin_write(edit self) -> (Save, Records) {
 fn Ledger.end_write(edit self, take written: Save?) {
   (@is_writing, @has_failed) = (false, written is none)
   if take written is some(now) { @saved = now }
-  write_ended.wake_all()
+  changed.wake_all()
 }
 
 // Returns whether this game may write over the save that it has found.
@@ -102,7 +104,11 @@ fn Ledger.accept(edit self, found: Save) -> Bool {
   true
 }
 
-fn Ledger.note_loss(edit self, loss: Loss?) { @loss = loss }
+// The screen has to show this before the next key, which would take it away.
+fn Ledger.note_loss(edit self, loss: Loss?) {
+  @loss = loss
+  changed.wake_all()
+}
 
 fn Ledger.take_findings(edit self) -> (Records, Loss?) {
   if not @news.is_empty() {
@@ -127,7 +133,7 @@ pub fn save_now(game: App) -> Bool {
   latest = game.to_save()
   Autosave.offer(latest)
   Autosave.hurry()
-  _ = write_ended.wait_until(() => not Autosave.is_busy())
+  _ = changed.wait_until(() => not Autosave.is_busy())
   Autosave.last_saved().records == latest.records
 }
 

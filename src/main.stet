@@ -31,7 +31,7 @@ const time_to_stop = 5s
 fn play() -> ui.Ending {
   (opened, access) = save_folder.open()
   var app = opened
-  options = ui.Options { uses_mouse: false, uses_alt: false, redraw_on: autosave.write_ended }
+  options = ui.Options { uses_mouse: false, uses_alt: false, redraw_on: autosave.changed }
   with Autosave = Ledger.new(app, access) {
     autosave.during(access, () => ui.run(edit app, options, (edit draft, edit provider) => {
       autosave.catch_up(edit draft)

@@ -125,7 +125,7 @@ pub fn show(edit app: App) {
   claim if old app.screen is not :playing { app.loss == old app.loss }
 
   ui.intercept_keys(event => {
-    if event is :key(_, _) { app.loss = none }
+    if event is :key(_, _) and app.screen is :playing { app.loss = none }
 
     // term_ui goes on to suspend the game, and that stops the saving task too.
     if event is :key(:char('z'), :ctrl) { _ = autosave.save_now(app) }
