@@ -548,3 +548,29 @@ test "a bad save is reported before the next key, even if the write after it is 
     expect second.shows(apology) and second.shows("not saved")
   })
 }
+
+fn remove_folder() {
+  main_host().run_function(() => io.remove_tree("state/floors") catch e { panic("{e}") })
+}
+
+// Returns a game that has crossed the first gallery, and saved that.
+fn after_crossing() -> Game {
+  game = Game.start()
+  game.press(first_solution, "Crossed in 15 moves.")
+  wait(2s)
+  game
+}
+
+test "a waiting game doesn't undo my starting over" with scenarios {
+  scenarios.run(main.main, autostart: false, settings: ["XDG_STATE_HOME=state"], () => {
+    first = after_crossing()
+    second = Game.start()
+    remove_folder()
+    expect first.end_by("\x03") == 130 and Game.start().end_by("jq") == 0
+    wait(3s)
+    expect second.shows("not saved")
+    second.process.signal(:term)
+    expect second.process.wait_for_exit(1s) is not none
+    expect saved_game().visit().move_count == 1 and saved_game().progress[0].best is none
+  })
+}
