@@ -179,3 +179,54 @@ test "a waiting game doesn't take over a save that it can't read, or another fol
 
   expect busy.take_over(_ => true) fails io.Error { .. }
 }
+
+type Which = Int where 0 <= it < 2
+type Happening = start | end(Which) | save(Which) | delete_folder | move_folder | make_folder
+
+test "however folders and games come and go, a game can write just in the folder that it found" (
+  happenings: List<Happening>,
+) {
+  check_writers(happenings)
+}
+
+test "so it is after any three things have happened to a game and one that's waiting" {
+  choices = [Happening.start, :end(0), :save(1), :delete_folder, :move_folder, :make_folder]
+  check_writers([each(choices), each(choices), each(choices)])
+}
+
+// Starts two games, and has each try to save at the end.
+fn check_writers(happenings: [Happening]) {
+  // Each game has the number of the folder that it found.
+  var games = List<(Access, Int)>(), current = 0
+  for happening in [Happening.start, :start] + happenings + [:save(0), :save(1)] {
+    match happening {
+      :start => games.push((open().1 else panic("it has no access"), current))
+      :end(which) => if which < games.size { _ = games.remove(which) }
+      :save(which) => if which < games.size {
+        is_free = not games.any(((access, found)) => access is :own(_) and found == current)
+        may_write = games[which].1 == current and (games[which].0 is :own(_) or is_free)
+        before = copy Fs.files
+        expect saves(edit games[which].0) == may_write
+        expect may_write or Fs.files == before
+      }
+      :delete_folder | :move_folder => if io.exists("state/floors") {
+        current += 1
+        if happening is :move_folder { io.rename("state/floors", "state/moved-{current}") }
+        io.remove_tree("state/floors")
+      }
+      :make_folder => io.make_folders("state/floors")
+    }
+  }
+}
+
+// Takes over if need be, and returns whether it could write.
+fn saves(edit access: Access) -> Bool {
+  if access is :waiting(busy) {
+    (folder, _) = (busy.take_over(_ => true) catch _ { none }) else return false
+    access = :own(folder)
+  }
+
+  :own(folder) = access else return false
+  folder.write(after_steps(1)) catch _ { return false }
+  true
+}
