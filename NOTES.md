@@ -30,7 +30,8 @@
 14. Whatever the save holds, the game starts, and gives me only positions and bests that legal moves
     can reach.
 15. No crash, failed write, bad save or second game destroys progress that was saved.
-16. Only one game at a time writes to the folder.
+16. Only one game at a time writes to the folder, and none writes to a folder that has replaced the
+    one that it found.
 17. A game that doesn't say "not saved" has saved all but my last second of play.
 
 ## Other rules
@@ -93,7 +94,7 @@
 - A save with a damaged byte is junk. One that isn't a plain file, or is over 1 GiB, counts as out of
   reach, and is left as it is.
 - If the folder is removed or replaced during play, writes fail, since another game may have the new
-  one. A waiting game doesn't take that one over.
+  one. A waiting game doesn't take that one over, and goes on saying "not saved".
 - Ctrl-Z saves before it suspends the game.
 
 ## A second game

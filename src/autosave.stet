@@ -166,7 +166,7 @@ fn write_latest(edit access: Access) {
   }
 
   // A waiting game writes only with the lock, and only over a save that the ledger has accepted.
-  claim before io.save(_, _, _) { old access is :own(_) or io.lock returned _ }
+  claim before io.save(_, _, _) { old access is :own(_) or io.Folder.lock returned _ }
   claim after io.read(_, _) returned contents {
     if access is :own(_) and Save.decode(contents) is some(found) {
       Autosave.accept(App.restore(found).to_save()) returned true

@@ -10,21 +10,28 @@ const lock_patience = 100ms
 // No game that fits in memory has a save this large, and reading one could use all of it up.
 const max_save_bytes = 1 << 30
 
-// The right to write the save, which only one game has at a time.
+// The right to write the save, which only one game has at a time. The lock keeps the folder open.
 pub type SaveFolder { path: Path, lock: io.Lock, locked: io.Stat }
 
-// A folder that another game had when this one started.
-pub type BusyFolder { path: Path, seen: io.Stat }
+// A folder that another game had when this one started. It's kept open, since a folder that
+// replaced it could otherwise get its inode number, and pass for it.
+pub type BusyFolder { path: Path, opened: io.Folder }
 
 pub type Access = own(SaveFolder) | waiting(BusyFolder)
 
 // Returns the saved game, and its access to the folder unless it must never write there.
 pub fn open() -> (App, Access?) {
-  claim never uses files except [files.read, io.make_folders, io.lock, io.save_new]
+  claim never uses files except [
+    files.read,
+    io.make_folders,
+    io.Folder.open_to_edit,
+    io.Folder.lock,
+    io.save_new,
+  ]
 
   // Only the game that has the lock may write, and only over what it has restored or kept.
-  claim before io.save_new(_, _, _) { io.lock returned _ }
-  claim if result.1 is some(:own(_)) { io.lock returned _ }
+  claim before io.save_new(_, _, _) { io.Folder.lock returned _ }
+  claim if result.1 is some(:own(_)) { io.Folder.lock returned _ }
   claim if result.1 is not none { io.read never failed }
   claim after io.read(_, _) returned contents {
     if result.1 is some(:own(_)) and Save.decode(contents) != result.0.to_save() {
@@ -35,7 +42,7 @@ pub fn open() -> (App, Access?) {
   path = (location() catch _ { none }) else return (App.new(), none)
 
   // The lock comes first, or another game could save after this one has read.
-  access = reach(path) catch _ { none }
+  access: Access? = reach(path) catch _ { none }
   found = read_save(path) catch _ { return (App.new(), none) }
   contents = found else return (App.new(), access)
 
@@ -50,12 +57,12 @@ pub fn open() -> (App, Access?) {
 // Returns the right to write, if the folder is free and `may_replace` agrees to what can be
 // restored of the save that's there now. The loss says whether that save had to be kept.
 pub fn BusyFolder.take_over(self, may_replace: fn(Save) -> Bool) -> (SaveFolder, Loss?)? {
-  claim never uses files except [files.read, io.lock, io.save_new, may_replace]
+  claim never uses files except [files.read, io.Folder.lock, io.save_new, may_replace]
 
   // As at the start, it reads and writes only with the lock, and over what it has restored or kept.
-  claim before io.read(_, _) { io.lock returned _ }
-  claim before io.save_new(_, _, _) { io.lock returned _ }
-  claim if succeeds and result is not none { io.lock returned _ and io.read never failed }
+  claim before io.read(_, _) { io.Folder.lock returned _ }
+  claim before io.save_new(_, _, _) { io.Folder.lock returned _ }
+  claim if succeeds and result is not none { io.Folder.lock returned _ and io.read never failed }
   claim after io.read(_, _) returned contents {
     if succeeds and result is not none {
       (Save.decode(contents) is some(saved) and App.restore(saved).to_save() == saved)
@@ -63,7 +70,7 @@ pub fn BusyFolder.take_over(self, may_replace: fn(Save) -> Bool) -> (SaveFolder,
     }
   }
 
-  folder = SaveFolder { path: @path, lock: io.lock("{@path}/", lock_patience), locked: @seen }
+  folder = lock(@path, @opened)
   folder.check_in_place()
   contents = read_save(@path) else return (folder, none)
 
@@ -77,13 +84,19 @@ fn location() -> Path? {
   settings.path("XDG_STATE_HOME/floors") else settings.path("HOME/.local/state/floors")
 }
 
-fn reach(path: Path) -> Access? {
+fn reach(path: Path) -> Access {
   io.make_folders(path)
-  lock = io.lock("{path}/", lock_patience) catch io.Error { reason: :busy, .. } {
-    return :waiting(BusyFolder { path, seen: try io.stat(path) })
+  opened = io.Folder.open_to_edit(path)
+  folder = lock(path, opened) catch io.Error { reason: :busy, .. } {
+    return :waiting(BusyFolder { path, opened })
   }
 
-  :own(SaveFolder { path, lock, locked: try io.stat(path) })
+  :own(folder)
+}
+
+fn lock(path: Path, opened: io.Folder) -> SaveFolder {
+  locked = opened.stat() else fail io.error(path, :missing)
+  SaveFolder { path, lock: opened.lock(lock_patience), locked }
 }
 
 // Returns what can be restored, and whether that's all of it.
