@@ -1,8 +1,8 @@
 // These tests play whole sittings through the real main, on a simulated machine.
 import extra/tui
 import server/scenarios {
-  HostProcess, becomes_true, main_host, read_file_bytes, set_disk_fault, start_command, wait,
-  write_file,
+  HostProcess, becomes_true, main_host, read_file_bytes, remove_file, set_disk_fault, start_command,
+  wait, write_file,
 }
 import ./floors
 import ./grid { Spot }
@@ -572,5 +572,39 @@ test "a waiting game doesn't undo my starting over" with scenarios {
     second.process.signal(:term)
     expect second.process.wait_for_exit(1s) is not none
     expect saved_game().visit().move_count == 1 and saved_game().progress[0].best is none
+  })
+}
+
+test "a save that has gone is written again on ending, and a changed one is kept" with scenarios {
+  scenarios.run(main.main, autostart: false, settings: ["XDG_STATE_HOME=state"], () => {
+    first = after_crossing()
+    is_junk = each(false, true)
+    if is_junk { write_file(save_path, "junk") } else { remove_file(save_path) }
+    match each(0..3) {
+      0 => expect first.end_by("q") == 0
+      1 => expect first.end_by("\x03") == 130
+      else => {
+        first.process.signal(each(:hup, :int, :term))
+        expect first.process.wait_for_exit(500ms) is not none
+      }
+    }
+
+    game = Game.start()
+    expect game.shows("Crossed in 15 moves.")
+    game.press("u", " 14 moves")
+    expect scenarios.read_file("{save_path}.old-1") == if is_junk { "junk" } else { none }
+  })
+}
+
+test "q asks if the folder has gone, unless there's nothing to lose" with scenarios {
+  scenarios.run(main.main, autostart: false, settings: ["XDG_STATE_HOME=state"], () => {
+    (keys, should_ask) = each((first_solution, true), ("", false), ("gj\r", false))
+    game = Game.start()
+    game.process.type_text(keys)
+    wait(2s)
+    remove_folder()
+    if should_ask { game.press("q", question) }
+    expect game.end_by(if should_ask { "y" } else { "q" }) == 0
+    expect not main_host().edit_disk(disk => disk.is_folder("state/floors"))
   })
 }
