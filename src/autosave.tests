@@ -608,3 +608,83 @@ test "q asks if the folder has gone, unless there's nothing to lose" with scenar
     expect not main_host().edit_disk(disk => disk.is_folder("state/floors"))
   })
 }
+
+type Mishap =
+  | nothing
+  | deleted
+  | junk
+  | emptied
+  | another_save
+  | folder_in_its_place
+  | folder_deleted
+  | folder_replaced
+
+// Returns what it has written over the save.
+fn Mishap.happen(self) -> List<u8>? {
+  written: List<u8>? = match self {
+    :junk => copy "junk".bytes
+    :emptied => []
+    :another_save => Save { open: "Cargo", records: Map() }.encode()
+    else => none
+  }
+
+  if written is some(contents) { write_file(save_path, contents) }
+  if self is :deleted | :folder_in_its_place { remove_file(save_path) }
+  if self is :folder_in_its_place { write_file("{save_path}/inside", "") }
+  if self is :folder_deleted | :folder_replaced { remove_folder() }
+  if self is :folder_replaced { write_file("state/floors/notes", "") }
+  written
+}
+
+test "whatever has become of the save, q leaves all of my progress on the disk or asks"
+    with scenarios {
+  scenarios.run(main.main, autostart: false, settings: ["XDG_STATE_HOME=state"], () => {
+    expect Game.start().end_by("jlq") == 0
+    game = Game.start()
+    (mishap, is_full) = (each(Mishap.all), each(false, true))
+    (keys, count) = each(("", 2), ("x", 3), ("xu", 2))
+    written = mishap.happen()
+    if is_full { set_disk_fault(:full, optional: true) }
+    game.process.type_text(keys)
+    wait(1s)
+
+    can_write =
+      not is_full and mishap is not :folder_in_its_place | :folder_deleted | :folder_replaced
+    if can_write or (mishap is :nothing and count == 2) {
+      expect game.end_by("q") == 0 and saved_game().visit().move_count == count
+    } else {
+      game.press("q", question)
+      expect game.end_by("y") == 0
+    }
+
+    // What was written over the save is still there, once, and nothing else has been copied.
+    expect read_file_bytes("{save_path}.old-1") == if can_write { written } else { none }
+    expect read_file_bytes("{save_path}.old-2") is none
+    expect can_write or written is none or read_file_bytes(save_path) == written
+  })
+}
+
+test "a game that may not write asks too, if the save that it loaded has gone" with scenarios {
+  scenarios.run(main.main, autostart: false, settings: ["XDG_STATE_HOME=state"], () => {
+    first = after_crossing()
+    if each(false, true) {
+      // A save that doesn't all fit can't be kept on a full disk.
+      expect first.end_by("q") == 0
+      write_file(save_path, Save { ..saved_game().to_save(), open: "Gone" }.encode())
+      set_disk_fault(:full)
+    }
+
+    game = Game.start()
+    expect game.shows("not saved") and game.shows(" 15 moves")
+    set_disk_fault(:ok)
+
+    // Another save may be the first game's own doing.
+    mishap = each(Mishap.all)
+    _ = mishap.happen()
+    if mishap is :nothing | :another_save {
+      expect game.end_by("q") == 0
+    } else {
+      game.press("q", question)
+    }
+  })
+}
