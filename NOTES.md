@@ -20,7 +20,8 @@
    disc at hand is gold.
 8. Undo brings back the position before my last move or restart, and restart brings back the start.
 9. No key crashes the game, and nothing that I do in one gallery loses my progress in another.
-10. `q` never loses my progress unless I say yes, and saying no changes nothing.
+10. `q` never loses my progress unless I say yes, even if the save has gone, and saying no changes
+    nothing.
 11. Every step, turn, undo and restart that I key in during play is carried out by the rules,
     however long I've played.
 12. An empty tile has a dot, gray or gold, exactly when it will bear me, unless a refusal's cross is
@@ -50,8 +51,9 @@
 - A restart can be undone.
 - Every gallery is open from the start, and is found as it was left.
 - `q` saves and quits at once. It asks first only if it can't save, and some position, undo history
-  or best differs from what this game last loaded or saved. The question takes the place of the line
-  of keys, on any screen and in any window, and a replay stands still meanwhile.
+  or best differs from what this game last loaded or saved. If that save has gone or changed, it
+  asks unless there's no move, undo history or best. The question takes the place of the line of
+  keys, on any screen and in any window, and a replay stands still meanwhile.
 - `y` or `Y` then quits, with status 0. Any other key, even Ctrl-Z, only takes the question away. A
   paste isn't a key, and is ignored. Ctrl-C and signals end the game without asking.
 - At the door, Enter opens the next gallery that hasn't been crossed, going round after the last, or
@@ -75,6 +77,11 @@
   tests leave the save alone.
 - A change is saved within a second, and before the game ends by `q`, Ctrl-C, SIGINT, SIGTERM or
   SIGHUP. With 20,000 moves to undo, the game opens within two seconds.
+- On ending and at Ctrl-Z, a game that has the folder writes again if its save is missing or changed.
+  Any write first keeps a changed save as it would a bad one, with no message, or else fails. A game
+  that has nothing to save doesn't make a save, and a folder that has gone isn't made again.
+- For a game that doesn't have the folder, the save has gone if it's missing, junk or out of reach,
+  or the folder has been replaced. Any sound save counts as another game's doing.
 - When it can't save, play goes on, and the top line of every screen says "not saved" in red. A
   failed write is tried again at the next change and on ending, and success clears the warning.
 - A game that can't reach its save at the start, or has neither variable, starts afresh. It never

@@ -22,9 +22,11 @@ pub shared port Autosave = Ledger {
   hurry,
   is_failing,
   last_saved,
+  on_disk,
   is_pending,
   is_hurried,
   is_busy,
+  end_check,
   begin_write,
   end_write,
   accept,
@@ -37,6 +39,8 @@ pub type Ledger {
   latest: Save,
   // What this game last loaded or wrote.
   saved: Save,
+  // That was missing or changed when the game last looked.
+  is_gone: Bool = false,
   // `latest` is waiting for its turn to be written.
   has_pending: Bool,
   has_hurry: Bool = false,
@@ -67,10 +71,10 @@ fn Ledger.offer(edit self, take latest: Save) {
   write_wanted.wake_all()
 }
 
-// Cuts the rest short, and has a write that failed tried again.
+// Cuts the rest short, has the save checked, and has a write that failed tried again.
 fn Ledger.hurry(edit self) {
   @has_pending = @has_pending or @has_failed
-  @has_hurry = @has_pending
+  @has_hurry = @may_write or not @saved.records.is_empty()
   write_wanted.wake_all()
 }
 
@@ -78,21 +82,31 @@ fn Ledger.is_failing(self) -> Bool { not @may_write or @has_failed }
 
 fn Ledger.last_saved(self) -> Save { @saved }
 
-fn Ledger.is_pending(self) -> Bool { @has_pending }
+fn Ledger.on_disk(self) -> Records {
+  if @is_gone { Map() } else { @saved.records }
+}
+
+fn Ledger.is_pending(self) -> Bool { @may_write and @has_pending }
 
 fn Ledger.is_hurried(self) -> Bool { @has_hurry }
 
-fn Ledger.is_busy(self) -> Bool { @may_write and (@has_pending or @is_writing) }
+fn Ledger.is_busy(self) -> Bool { @has_hurry or @is_pending() or @is_writing }
+
+fn Ledger.end_check(edit self, is_still_saved: Bool) {
+  (@has_hurry, @is_gone) = (false, not is_still_saved)
+  @has_pending = @has_pending or @is_gone
+  changed.wake_all()
+}
 
 fn Ledger.begin_write(edit self) -> (Save, Records) {
-  (@has_pending, @has_hurry, @is_writing) = (false, false, true)
+  (@has_pending, @is_writing) = (false, true)
   (@latest, @news)
 }
 
 // `written` is none if the write failed.
 fn Ledger.end_write(edit self, take written: Save?) {
   (@is_writing, @has_failed) = (false, written is none)
-  if take written is some(now) { @saved = now }
+  if take written is some(now) { (@saved, @is_gone) = (now, false) }
   changed.wake_all()
 }
 
@@ -127,31 +141,41 @@ pub fn catch_up(edit game: App) {
   if loss is not none { game.loss = loss }
 }
 
-// Saves at once if it can. Returns whether every position, undo history and best is then as this
-// game last loaded or saved it.
+// Saves at once if it can. Returns whether every position, undo history and best is then on disk.
 pub fn save_now(game: App) -> Bool {
   latest = game.to_save()
   Autosave.offer(latest)
   Autosave.hurry()
   _ = changed.wait_until(() => not Autosave.is_busy())
-  Autosave.last_saved().records == latest.records
+  Autosave.on_disk() == latest.records
 }
 
 // Saves what's offered while `play` runs, and once more after it, even if a signal ended it.
 pub fn during<R>(take first_access: Access?, play: fn() -> R) -> R {
-  var access = first_access else return play()
+  var access = first_access
   outcome = tasks.cancel_when_with(edit access, play, lent => write_changes(edit lent))
   Autosave.hurry()
-  if Autosave.is_pending() { as_cleanup(() => write_latest(edit access)) }
+  as_cleanup(() => check_and_write(edit access))
   outcome
 }
 
-fn write_changes(edit access: Access) {
+fn write_changes(edit access: Access?) {
   while not tasks.is_canceled() {
-    if access is :own(_) and not write_wanted.wait_until(() => Autosave.is_pending()) { return }
-    write_latest(edit access)
-    pause = if access is :own(_) { rest } else { rest_while_waiting }
+    is_waiting = access is some(:waiting(_))
+    if not is_waiting and not write_wanted.wait_until(() => Autosave.is_busy()) { return }
+    check_and_write(edit access)
+    pause = if access is some(:waiting(_)) { rest_while_waiting } else { rest }
     _ = write_wanted.wait_until(pause, () => Autosave.is_hurried())
+  }
+}
+
+fn check_and_write(edit access: Access?) {
+  if Autosave.is_hurried() {
+    Autosave.end_check(save_folder.is_still_saved(access, Autosave.last_saved()))
+  }
+
+  if edit access is some(reached) and (reached is :waiting(_) or Autosave.is_pending()) {
+    write_latest(edit reached)
   }
 }
 
@@ -165,25 +189,27 @@ fn write_latest(edit access: Access) {
     }
   }
 
-  // A waiting game writes only with the lock, and only over a save that the ledger has accepted.
+  // A waiting game writes only with the lock.
   claim before io.save(_, _, _) { old access is :own(_) or io.Folder.lock returned _ }
+
+  take_over(edit access)
+  :own(folder) = edit access else return Autosave.end_write(none)
+  (latest, news) = Autosave.begin_write()
+  folder.write(latest.taking_in(news)) catch _ { return Autosave.end_write(none) }
+  Autosave.end_write(latest)
+}
+
+fn take_over(edit access: Access) {
+  // A waiting game gets the folder only if the ledger has accepted the save that's there.
   claim after io.read(_, _) returned contents {
     if access is :own(_) and Save.decode(contents) is some(found) {
       Autosave.accept(App.restore(found).to_save()) returned true
     }
   }
 
-  if access is :waiting(busy) {
-    _ = Autosave.begin_write()  // The player may move meanwhile, so what to write is asked again.
-    taken = busy.take_over(found => Autosave.accept(found)) catch _ { none }
-    if take taken is some((folder, loss)) {
-      access = :own(folder)
-      Autosave.note_loss(loss)
-    }
-  }
-
-  :own(folder) = access else return Autosave.end_write(none)
-  (latest, news) = Autosave.begin_write()
-  folder.write(latest.taking_in(news)) catch _ { return Autosave.end_write(none) }
-  Autosave.end_write(latest)
+  :waiting(busy) = access else return
+  _ = Autosave.begin_write()  // The player may move meanwhile, so what to write is asked again.
+  (folder, loss) = (busy.take_over(found => Autosave.accept(found)) catch _ { none }) else return
+  access = :own(folder)
+  Autosave.note_loss(loss)
 }

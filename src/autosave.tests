@@ -458,7 +458,8 @@ test "a save that has gone bad is kept and reported when a second game takes ove
   scenarios.run(main.main, autostart: false, settings: ["XDG_STATE_HOME=state"], () => {
     (first, second) = two_games()
     write_file(save_path, "junk")
-    expect first.end_by("q") == 0 and second.takes_over() and second.shows(apology)
+    first.process.signal(:kill)
+    expect second.takes_over() and second.shows(apology)
     expect read_file_bytes("{save_path}.old-1") == "junk".bytes
     expect saved_game().visit().move_count == 2
     second.press("x", "A wide disc to your east")
@@ -657,8 +658,9 @@ test "whatever has become of the save, q leaves all of my progress on the disk o
       expect game.end_by("y") == 0
     }
 
-    // What was written over the save is still there, once, and nothing else has been copied.
-    expect read_file_bytes("{save_path}.old-1") == if can_write { written } else { none }
+    // What was written over the save is still there, and nothing else has been copied.
+    can_copy = can_write or mishap is :emptied  // An empty file fits on a full disk.
+    expect read_file_bytes("{save_path}.old-1") == if can_copy { written } else { none }
     expect read_file_bytes("{save_path}.old-2") is none
     expect can_write or written is none or read_file_bytes(save_path) == written
   })

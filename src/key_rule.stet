@@ -2,7 +2,7 @@
 import extra/tui { Key }
 import ./app { App }
 import ./galleries
-import ./save { Save }
+import ./save { Records }
 import ./visit { Action, Visit }
 
 // At the door, only undo and restart do anything.
@@ -24,8 +24,6 @@ pub spec fn action_for(key: Key, played: Visit) -> Action? {
 }
 
 // Some gallery's position, undo history or best isn't as it is in the save.
-pub spec fn has_something_to_lose(app: App, saved: Save) -> Bool {
-  any index, progress in app.progress {
-    saved.records.get(galleries.all[index].title) != progress.record()
-  }
+pub spec fn has_something_to_lose(app: App, saved: Records) -> Bool {
+  any index, progress in app.progress { saved.get(galleries.all[index].title) != progress.record() }
 }

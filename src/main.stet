@@ -17,6 +17,7 @@ import ./view
 // There's no other way to change a file.
 claim never uses files except [
   save_folder.open,
+  save_folder.is_still_saved,
   save_folder.BusyFolder.take_over,
   save_folder.SaveFolder.write,
 ]

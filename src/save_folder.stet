@@ -11,7 +11,13 @@ const lock_patience = 100ms
 const max_save_bytes = 1 << 30
 
 // The right to write the save, which only one game has at a time. The lock keeps the folder open.
-pub type SaveFolder { path: Path, lock: io.Lock, locked: io.Stat }
+pub type SaveFolder {
+  path: Path,
+  lock: io.Lock,
+  locked: io.Stat,
+  // What the save may hold that needs no copy, since this game has restored, kept or written it.
+  replaceable: List<List<u8>> = [],
+}
 
 // A folder that another game had when this one started. It's kept open, since a folder that
 // replaced it could otherwise get its inode number, and pass for it.
@@ -42,9 +48,10 @@ pub fn open() -> (App, Access?) {
   path = (location() catch _ { none }) else return (App.new(), none)
 
   // The lock comes first, or another game could save after this one has read.
-  access: Access? = reach(path) catch _ { none }
+  var access: Access? = reach(path) catch _ { none }
   found = read_save(path) catch _ { return (App.new(), none) }
   contents = found else return (App.new(), access)
+  if edit access is some(:own(folder)) { folder.replaceable = [contents] }
 
   var (game, is_whole) = restore(contents)
   if is_whole { return (game, access) }
@@ -70,14 +77,35 @@ pub fn BusyFolder.take_over(self, may_replace: fn(Save) -> Bool) -> (SaveFolder,
     }
   }
 
-  folder = lock(@path, @opened)
-  folder.check_in_place()
-  contents = read_save(@path) else return (folder, none)
+  var folder = lock(@path, @opened)
+  contents = folder.read() else return (folder, none)
+  folder.replaceable = [contents]
 
   (game, is_whole) = restore(contents)
   if not may_replace(game.to_save()) { return none }
   if is_whole { return (folder, none) }
   if folder.keep(contents) { (folder, :old_save_kept) } else { none }
+}
+
+// Returns whether the save that this game last loaded or wrote is still there. If another game may
+// have written since, any sound save will do.
+pub fn is_still_saved(access: Access?, saved: Save) -> Bool {
+  claim never uses files except [files.read]
+
+  found = read_again(access) catch _ { return false }
+  contents = found else return saved == App.new().to_save()
+  Save.decode(contents) is some(now) and (now == saved or access is not some(:own(_)))
+}
+
+fn read_again(access: Access?) -> List<u8>? {
+  match access {
+    some(:own(folder)) => folder.read()
+    some(:waiting(busy)) => {
+      check_in_place(busy.path, try busy.opened.stat())
+      read_save(busy.path)
+    }
+    none => read_save(try location())
+  }
 }
 
 fn location() -> Path? {
@@ -117,6 +145,7 @@ fn read_save(folder: Path) -> List<u8>? {
 // The old save is copied and not moved, so that a kill can't take away the galleries that did fit.
 fn SaveFolder.keep(self, contents: [u8]) -> Bool {
   for number in 1..Int.max_value() {
+    check_in_place(@path, @locked) catch _ { return false }
     io.save_new("{@path}/progress.old-{number}", contents) catch e {
       if e.reason is :exists { continue }
       return false
@@ -129,14 +158,33 @@ fn SaveFolder.keep(self, contents: [u8]) -> Bool {
 }
 
 // A folder that has taken this one's place may be another game's.
-fn SaveFolder.check_in_place(self) {
-  if not (io.stat(@path) is some(now) and now.is_same_file(@locked)) {
-    fail io.error(@path, :changed)
-  }
+fn check_in_place(path: Path, folder: io.Stat) {
+  if not (io.stat(path) is some(now) and now.is_same_file(folder)) { fail io.error(path, :changed) }
 }
 
-// If this fails, the last save is still whole.
-pub fn SaveFolder.write(self, latest: Save) {
-  @check_in_place()
-  io.save("{@path}/progress", latest.encode())
+fn SaveFolder.read(self) -> List<u8>? {
+  check_in_place(@path, @locked)
+  read_save(@path)
+}
+
+// A save that something else has changed is kept first. If this fails, the save is still whole.
+pub fn SaveFolder.write(edit self, latest: Save) {
+  claim before io.save(_, _, _) {
+    last read_save(_) returned found
+      and if found is some(contents) {
+        (old @replaceable).has(contents) or io.save_new(_, contents, _) returned _
+      }
+  }
+
+  found = @read()
+  if found is some(contents) and not @replaceable.has(contents) and not @keep(contents) {
+    fail io.error(@path, :changed)
+  }
+
+  // A write that fails may have replaced the save all the same.
+  encoded = latest.encode()
+  @replaceable = if found is some(contents) { [encoded, contents] } else { [encoded] }
+  check_in_place(@path, @locked)  // Keeping a copy may have taken seconds.
+  io.save("{@path}/progress", encoded)
+  @replaceable = [encoded]
 }

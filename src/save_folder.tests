@@ -17,8 +17,13 @@ fn after_steps(count: Int) -> Save {
   game.to_save()
 }
 
-fn open_and_write(latest: Save) {
+fn open_own() -> SaveFolder {
   (_, some(:own(folder))) = open() else panic("it can't write")
+  folder
+}
+
+fn open_and_write(latest: Save) {
+  var folder = open_own()
   folder.write(latest)
 }
 
@@ -73,14 +78,14 @@ test "a save that isn't a plain file isn't read, or written over" {
 }
 
 test "a second game opens with the saved progress, and waits" {
-  (_, some(:own(first))) = open() else panic("it can't write")
+  var first = open_own()
   first.write(after_steps(2))
   (game, second) = open()
   expect game.to_save() == after_steps(2) and second is some(:waiting(_))
 }
 
 test "a game doesn't write in a folder that has replaced its own" {
-  (_, some(:own(first))) = open() else panic("it can't write")
+  var first = open_own()
   io.remove_tree("state/floors")
   open_and_write(after_steps(2))
   expect first.write(after_steps(1)) fails io.Error { reason: :changed, .. }
@@ -116,7 +121,8 @@ test "no crash, power cut or failing disk destroys what was saved" {
   io.save(save_path, before)
 
   simulate(() => sim.with_crashes(() => {
-    if open() is (_, some(:own(folder))) {
+    var (_, access) = open()
+    if edit access is some(:own(folder)) {
       folder.write(after_steps(3)) catch _ {}
     }
   }))
@@ -126,9 +132,27 @@ test "no crash, power cut or failing disk destroys what was saved" {
   expect not is_bad or Fs.files.values().has(before)
 }
 
+test "no power cut or failing disk destroys a save that was changed during play" {
+  var folder = open_own()
+  folder.write(after_steps(1))
+  changed = after_steps(2).encode()
+  io.save(save_path, changed)
+
+  simulate(
+    () => for count in [3, 4] {
+      folder.write(after_steps(count)) catch _ {}
+    }
+  )
+
+  // The game's own saves are never copied, even one whose write failed after the rename.
+  expect Fs.files.all((name, file) => not name.contains(".old-") or file == changed)
+  Disk.restart(Sim.below(9))
+  expect Fs.files.values().has(changed)
+}
+
 // Returns a second game's folder, once the first game has saved two steps and ended.
 fn left_free() -> BusyFolder {
-  (_, some(:own(first))) = open() else panic("it can't write")
+  var first = open_own()
   first.write(after_steps(1))
   (_, some(:waiting(busy))) = open() else panic("it isn't waiting")
   expect busy.take_over(_ => true) fails io.Error { reason: :busy, .. }
@@ -139,8 +163,8 @@ fn left_free() -> BusyFolder {
 test "a waiting game is shown the latest save, and has the folder only if it agrees" {
   busy = left_free()
   expect busy.take_over(_ => false) is none
-  some((folder, none)) = busy.take_over(found => found == after_steps(2)) else panic("it can't")
-  expect open().1 is some(:waiting(_))
+  var (folder, loss) = busy.take_over(found => found == after_steps(2)) else panic("it can't")
+  expect loss is none and open().1 is some(:waiting(_))
   folder.write(after_steps(3))
   expect Fs.files.keys() == [save_path] and Fs.files[save_path] == after_steps(3).encode()
 }
@@ -226,7 +250,7 @@ fn saves(edit access: Access) -> Bool {
     access = :own(folder)
   }
 
-  :own(folder) = access else return false
+  :own(folder) = edit access else return false
   folder.write(after_steps(1)) catch _ { return false }
   true
 }

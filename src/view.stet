@@ -116,8 +116,7 @@ pub fn show(edit app: App) {
       ui.is_pressed(:char('y'), :plain) returned true
         or ui.is_pressed(:char('Y'), :plain) returned true
     } else {
-      last Autosave.last_saved() returned saved
-        and not key_rule.has_something_to_lose(old app, saved)
+      last Autosave.on_disk() returned saved and not key_rule.has_something_to_lose(old app, saved)
     }
   }
 
