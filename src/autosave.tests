@@ -1,4 +1,5 @@
 // These tests play whole sittings through the real main, on a simulated machine.
+import unix { SignalKind }
 import extra/tui
 import server/scenarios {
   HostProcess, becomes_true, main_host, read_file_bytes, remove_file, set_disk_fault, start_command,
@@ -688,5 +689,49 @@ test "a game that may not write asks too, if the save that it loaded has gone" w
     } else {
       game.press("q", question)
     }
+  })
+}
+
+// Crosses the first gallery at ten keys a second. Each move has to show at once.
+fn Game.cross_steadily(self, each_time: fn()) {
+  for index, key in first_solution.char_list() {
+    @process.type_text("{key}")
+    wait(100ms)
+    expect @shows(" {index + 1} move")
+    each_time()
+  }
+}
+
+test "on a slow disk the game says that it isn't saved, until it is" with scenarios {
+  scenarios.run(main.main, autostart: false, settings: ["XDG_STATE_HOME=state"], () => {
+    game = Game.start()
+    set_disk_fault(:slow(3s))
+    game.cross_steadily(() => {})
+    wait(2s)
+    expect game.shows("not saved") and becomes_true(13s, () => not game.shows("not saved"))
+    game.process.signal(:kill)
+    scenarios.power_loss()
+    expect saved_game().progress[0].best == 15
+  })
+}
+
+test "a healthy disk never brings the warning" with scenarios {
+  scenarios.run(main.main, autostart: false, settings: ["XDG_STATE_HOME=state"], () => {
+    game = Game.start()
+    game.cross_steadily(() => { expect not game.shows("not saved") })
+    expect scenarios.consistently(3s, () => not game.shows("not saved"))
+    expect game.end_by("uq") == 0 and not game.process.terminal_output().contains("not saved")
+  })
+}
+
+test "on a slow disk a signal waits for the last save" with scenarios {
+  scenarios.run(main.main, autostart: false, settings: ["XDG_STATE_HOME=state"], () => {
+    game = Game.start()
+    set_disk_fault(:slow(3s))
+    game.cross_steadily(() => {})
+    wait(2s)
+    (signal, status) = each((SignalKind.term, 143), (:int, 130), (:hup, 129))
+    game.process.signal(signal)
+    expect game.process.wait_for_exit(20s) == status and saved_game().progress[0].best == 15
   })
 }
