@@ -735,3 +735,63 @@ test "on a slow disk a signal waits for the last save" with scenarios {
     expect game.process.wait_for_exit(20s) == status and saved_game().progress[0].best == 15
   })
 }
+
+// How the player stops. The game waits for the disk after each of these but the first.
+type Parting = walks_away | quits | interrupts | suspends | terminates
+
+type Pauses = List<u8> where 1 <= it.size <= 4
+
+// Makes a move after each pause, which is in hundredths of a second, and then stops. All the while,
+// the game has to say "not saved" unless the disk has every move that's over a second old.
+fn check_warning(fault: scenarios.DiskFault, pauses: [u8], parting: Parting) {
+  game = Game.start()
+  expect game.end_by("jl") is none
+  set_disk_fault(fault, optional: true)
+  var times = List<Int>(), parting_time = 0
+  for pause in pauses {
+    parting_time += Int(pause) / 10
+    times.push(parting_time)
+  }
+
+  for tenths in 0..=parting_time + 30 {
+    game.process.type_text("x".repeat(times.count(time => time == tenths)))
+    if tenths == parting_time {
+      match parting {
+        :walks_away => {}
+        :quits => game.process.type_text("q")
+        :interrupts => game.process.type_text("\x03")
+        :suspends => game.process.type_text("\x1a")
+        :terminates => {
+          wait(10ms)
+          game.process.signal(:term)
+        }
+      }
+    }
+
+    wait(100ms)
+    if game.process.exit_code() is not none { break }
+    due = 2 + times.count(time => time + 10 <= tenths + 1)
+    expect saved_game().visit().move_count >= due or game.screen().lines()[0].contains("not saved")
+  }
+
+  set_disk_fault(:ok)
+  wait(10s)
+  expect saved_game().visit().move_count == 2 + times.size
+  expect game.process.exit_code() is not none or not game.shows("not saved")
+}
+
+test "however slow the disk and however I stop, a move is saved in a second or the game says not"
+    with scenarios {
+  set_time_limit(120s)
+  scenarios.run(main.main, autostart: false, settings: ["XDG_STATE_HOME=state"], () => {
+    fault: scenarios.DiskFault = each(:slow(450ms), :slow(3s), :stalled("state/floors"))
+    check_warning(fault, [0, 30], each(Parting.all))
+  })
+}
+
+test "so it is at any pace" (flush: u8, pauses: Pauses, parting: Parting) with scenarios {
+  set_time_limit(120s)
+  scenarios.run(main.main, autostart: false, settings: ["XDG_STATE_HOME=state"], () => {
+    check_warning(:slow(10ms * Int(flush)), pauses, parting)
+  })
+}
