@@ -33,7 +33,8 @@
 15. No crash, failed write, bad save or second game destroys progress that was saved.
 16. Only one game at a time writes to the folder, and none writes to a folder that has replaced the
     one that it found.
-17. A game that doesn't say "not saved" has saved all but my last second of play.
+17. A game that doesn't say "not saved" has saved all but my last second of play, however slow the
+    disk.
 
 ## Other rules
 - A pillar or another disc that stands on an edge interrupts it. The player doesn't, and nor do
@@ -75,8 +76,12 @@
   refusal shows, and the gold disc is the first beside the player, clockwise from north.
 - The game makes its folder, and writes nowhere else. `--help`, a start without a terminal and the
   tests leave the save alone.
-- A change is saved within a second, and before the game ends by `q`, Ctrl-C, SIGINT, SIGTERM or
-  SIGHUP. With 20,000 moves to undo, the game opens within two seconds.
+- On a healthy disk a change is saved within a second. With 20,000 moves to undo, the game opens
+  within two seconds.
+- "not saved" shows, with no key pressed, while a change that's over 0.95 seconds old isn't on disk.
+  No move waits for the disk.
+- The game saves before it ends. `q` and Ctrl-C wait as long as that takes, and a signal up to 20
+  seconds, which includes finishing a write that was under way.
 - On ending and at Ctrl-Z, a game that has the folder writes again if its save is missing or changed.
   Any write first keeps a changed save as it would a bad one, with no message, or else fails. A game
   that has nothing to save doesn't make a save, and a folder that has gone isn't made again.

@@ -11,6 +11,9 @@ const rest = 200ms
 // The pause between a second game's tries at the folder, which it has to take within two seconds.
 const rest_while_waiting = 500ms
 
+// How long a change may go unsaved with no warning. The rest of its second is for drawing that.
+const patience = 950ms
+
 const write_wanted = tasks.Notify.new()
 
 // The saving task has something new for the screen.
@@ -20,12 +23,15 @@ pub const changed = tasks.Notify.new()
 pub shared port Autosave = Ledger {
   offer,
   hurry,
-  is_failing,
+  should_warn,
+  time_to_warning,
   last_saved,
   on_disk,
   is_pending,
   is_hurried,
   is_busy,
+  close,
+  is_closed,
   end_check,
   begin_write,
   end_write,
@@ -45,6 +51,10 @@ pub type Ledger {
   has_pending: Bool,
   has_hurry: Bool = false,
   is_writing: Bool = false,
+  is_over: Bool = false,
+  // When the oldest change was made that isn't on disk, and the oldest that no write has begun on.
+  unsaved_since: MonotonicTime? = none,
+  pending_since: MonotonicTime? = none,
   // A game that's waiting for the folder counts as one whose last write failed.
   has_failed: Bool,
   // What taking over has found, until the screen takes it: the records that other games have saved,
@@ -67,7 +77,14 @@ pub fn Ledger.new(opened: App, access: Access?) -> Ledger {
 
 fn Ledger.offer(edit self, take latest: Save) {
   if latest == @latest { return }
-  (@latest, @has_pending) = (latest, true)
+  @latest = latest
+  @want_write()
+}
+
+fn Ledger.want_write(edit self) {
+  @has_pending = true
+  @pending_since = @pending_since else Clock.monotonic()
+  @unsaved_since = @unsaved_since else @pending_since
   write_wanted.wake_all()
 }
 
@@ -78,7 +95,12 @@ fn Ledger.hurry(edit self) {
   write_wanted.wake_all()
 }
 
-fn Ledger.is_failing(self) -> Bool { not @may_write or @has_failed }
+fn Ledger.should_warn(self) -> Bool {
+  not @may_write or @has_failed or (@time_to_warning() is some(left) and left <= 0s)
+}
+
+// Returns none if every change is on disk.
+fn Ledger.time_to_warning(self) -> Duration? { (try @unsaved_since) + patience - Clock.monotonic() }
 
 fn Ledger.last_saved(self) -> Save { @saved }
 
@@ -92,21 +114,31 @@ fn Ledger.is_hurried(self) -> Bool { @has_hurry }
 
 fn Ledger.is_busy(self) -> Bool { @has_hurry or @is_pending() or @is_writing }
 
+fn Ledger.close(edit self) {
+  @is_over = true
+  write_wanted.wake_all()
+}
+
+fn Ledger.is_closed(self) -> Bool { @is_over }
+
 fn Ledger.end_check(edit self, is_still_saved: Bool) {
   (@has_hurry, @is_gone) = (false, not is_still_saved)
-  @has_pending = @has_pending or @is_gone
+  if @is_gone { @want_write() }
   changed.wake_all()
 }
 
 fn Ledger.begin_write(edit self) -> (Save, Records) {
-  (@has_pending, @is_writing) = (false, true)
+  (@has_pending, @pending_since, @is_writing) = (false, none, true)
   (@latest, @news)
 }
 
 // `written` is none if the write failed.
 fn Ledger.end_write(edit self, take written: Save?) {
   (@is_writing, @has_failed) = (false, written is none)
-  if take written is some(now) { (@saved, @is_gone) = (now, false) }
+  if take written is some(now) {
+    (@saved, @is_gone, @unsaved_since) = (now, false, @pending_since)
+  }
+
   changed.wake_all()
 }
 
@@ -145,27 +177,37 @@ pub fn catch_up(edit game: App) {
 pub fn save_now(game: App) -> Bool {
   latest = game.to_save()
   Autosave.offer(latest)
-  Autosave.hurry()
-  _ = changed.wait_until(() => not Autosave.is_busy())
+  await_save()
   Autosave.on_disk() == latest.records
 }
 
-// Saves what's offered while `play` runs, and once more after it, even if a signal ended it.
+fn await_save() {
+  Autosave.hurry()
+  _ = changed.wait_until(() => not Autosave.is_busy())
+}
+
+// Saves what's offered while `play` runs, and once more after it. A signal ends only `play`.
 pub fn during<R>(take first_access: Access?, play: fn() -> R) -> R {
   var access = first_access
-  outcome = tasks.cancel_when_with(edit access, play, lent => write_changes(edit lent))
-  Autosave.hurry()
-  as_cleanup(() => check_and_write(edit access))
-  outcome
+  tasks.cancel_when_with(
+    edit access,
+    () => {
+      outcome = play()
+      tasks.uncanceled(forever, () => await_save())
+      Autosave.close()
+      outcome
+    },
+    lent => tasks.uncanceled(forever, () => write_changes(edit lent)),
+  )
 }
 
 fn write_changes(edit access: Access?) {
-  while not tasks.is_canceled() {
+  while not Autosave.is_closed() {
     is_waiting = access is some(:waiting(_))
-    if not is_waiting and not write_wanted.wait_until(() => Autosave.is_busy()) { return }
+    _ = write_wanted.wait_until(() => is_waiting or Autosave.is_busy() or Autosave.is_closed())
     check_and_write(edit access)
     pause = if access is some(:waiting(_)) { rest_while_waiting } else { rest }
-    _ = write_wanted.wait_until(pause, () => Autosave.is_hurried())
+    _ = write_wanted.wait_until(pause, () => Autosave.is_hurried() or Autosave.is_closed())
   }
 }
 

@@ -736,6 +736,18 @@ test "on a slow disk a signal waits for the last save" with scenarios {
   })
 }
 
+test "a signal gives up on the last save after 20 seconds, and the one before is whole"
+    with scenarios {
+  scenarios.run(main.main, autostart: false, settings: ["XDG_STATE_HOME=state"], () => {
+    game = after_crossing()
+    set_disk_fault(:slow(60s))
+    game.press("u", " 14 moves")
+    game.process.signal(:term)
+    expect game.process.wait_for_exit(19900ms) is none and game.process.wait_for_exit(200ms) == 143
+    expect saved_game().visit().move_count == 15
+  })
+}
+
 // How the player stops. The game waits for the disk after each of these but the first.
 type Parting = walks_away | quits | interrupts | suspends | terminates
 

@@ -25,8 +25,8 @@ claim never uses files except [
 // Push and turn notched discs until they suggest a shape, then walk across it.
 data Options is cli.Cli {}
 
-// How long the program has to finish after a signal such as SIGTERM.
-const time_to_stop = 5s
+// How long the last save may take after a signal such as SIGTERM.
+const time_to_stop = 20s
 
 // Opens the saved game, and runs the view until it ends.
 fn play() -> ui.Ending {

@@ -137,6 +137,9 @@ pub fn show(edit app: App) {
     if autosave.save_now(app) { ui.quit() } else { app.is_asking_to_quit = true }
   }
 
+  // The warning has to come with no key pressed.
+  if Autosave.time_to_warning() is some(left) and left > 0s { _ = ui.after("warning", left) }
+
   ui.column(height: :fill, style: ink(picture.mist), () => match app.screen {
     :playing => play_screen(edit app)
     :help => help_screen(edit app)
@@ -291,7 +294,7 @@ fn standing(progress: Progress) -> Text {
 // Centers the content below the game's name.
 fn page(content: fn()) {
   // The warning floats, since the help fills the smallest window.
-  if Autosave.is_failing() {
+  if Autosave.should_warn() {
     ui.overlay(:top_right, () => ui.row(padding: (1, 0), style: ink(picture.mist), saving_warning))
   }
 
@@ -316,13 +319,13 @@ fn title_line(app: App, detail: Str) {
     ui.label("{app.current + 1}/{galleries.all.size}", style: ink(picture.mist))
     ui.label(app.gallery().title, style: Style { ..ink(picture.chalk), bold: true })
     ui.spacer()
-    if Autosave.is_failing() { saving_warning() }
+    if Autosave.should_warn() { saving_warning() }
     ui.label(detail, style: ink(picture.mist))
   })
 }
 
 fn saving_warning() {
-  if Autosave.is_failing() {
+  if Autosave.should_warn() {
     ui.label("not saved", style: ink(picture.coral), width: :fixed(9))
   }
 }
