@@ -89,6 +89,8 @@
   or the folder has been replaced. Any sound save counts as another game's doing.
 - When it can't save, play goes on, and the top line of every screen says "not saved" in red. A
   failed write is tried again at the next change and on ending, and success clears the warning.
+- While `q`, Ctrl-C, Ctrl-Z or a signal waits for the disk, the screen stands still and keys wait. If a
+  change is late, the top line then says just "Waiting for the disk" and "not saved".
 - A game that can't reach its save at the start, or has neither variable, starts afresh. It never
   writes, and says "not saved" throughout.
 - Galleries are matched by title. One is restored only if legal moves from today's start give its

@@ -14,6 +14,9 @@ const rest_while_waiting = 500ms
 // How long a change may go unsaved with no warning. The rest of its second is for drawing that.
 const patience = 950ms
 
+// A wait this short isn't worth a word.
+const moment = 40ms
+
 const write_wanted = tasks.Notify.new()
 
 // The saving task has something new for the screen.
@@ -174,26 +177,31 @@ pub fn catch_up(edit game: App) {
 }
 
 // Saves at once if it can. Returns whether every position, undo history and best is then on disk.
-pub fn save_now(game: App) -> Bool {
+pub fn save_now(game: App, warn: fn()) -> Bool {
   latest = game.to_save()
   Autosave.offer(latest)
-  await_save()
+  await_save(warn)
   Autosave.on_disk() == latest.records
 }
 
-fn await_save() {
+// The screen is frozen meanwhile, so this calls `warn` if a change becomes late.
+fn await_save(warn: fn()) {
   Autosave.hurry()
+  _ = changed.wait_until(() => not Autosave.is_busy() or Autosave.time_to_warning() is not none)
+  left = Autosave.time_to_warning() else 0s
+  if changed.wait_until(max(left, moment), () => not Autosave.is_busy()) { return }
+  warn()
   _ = changed.wait_until(() => not Autosave.is_busy())
 }
 
 // Saves what's offered while `play` runs, and once more after it. A signal ends only `play`.
-pub fn during<R>(take first_access: Access?, play: fn() -> R) -> R {
+pub fn during<R>(take first_access: Access?, warn: fn(), play: fn() -> R) -> R {
   var access = first_access
   tasks.cancel_when_with(
     edit access,
     () => {
       outcome = play()
-      tasks.uncanceled(forever, () => await_save())
+      tasks.uncanceled(forever, () => await_save(warn))
       Autosave.close()
       outcome
     },

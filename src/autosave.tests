@@ -748,6 +748,22 @@ test "a signal gives up on the last save after 20 seconds, and the one before is
   })
 }
 
+test "if a slow save fails, the top line comes back, and keys that were typed after q count"
+    with scenarios {
+  scenarios.run(main.main, autostart: false, settings: ["XDG_STATE_HOME=state"], () => {
+    game = Game.start()
+    set_disk_fault(:slow(3s))
+    game.press("j", " 1 move")
+    game.process.type_text("q")
+    wait(1s)
+    expect game.screen().lines()[0].words().list().join(" ") == "Waiting for the disk not saved"
+    game.process.type_text("nl")
+    remove_folder()
+    wait(6s)
+    expect game.shows("Three Notches") and game.shows("not saved  2 moves")
+  })
+}
+
 // How the player stops. The game waits for the disk after each of these but the first.
 type Parting = walks_away | quits | interrupts | suspends | terminates
 

@@ -34,11 +34,15 @@ fn play() -> ui.Ending {
   var app = opened
   options = ui.Options { uses_mouse: false, uses_alt: false, redraw_on: autosave.changed }
   with Autosave = Ledger.new(app, access) {
-    autosave.during(access, () => ui.run(edit app, options, (edit draft, edit provider) => {
-      autosave.catch_up(edit draft)
-      with ui.View = edit provider { view.show(edit draft) }
-      Autosave.offer(draft.to_save())
-    }))
+    autosave.during(
+      access,
+      view.warn_while_waiting,
+      () => ui.run(edit app, options, (edit draft, edit provider) => {
+        autosave.catch_up(edit draft)
+        with ui.View = edit provider { view.show(edit draft) }
+        Autosave.offer(draft.to_save())
+      }),
+    )
   }
 }
 

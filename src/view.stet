@@ -1,4 +1,5 @@
 // What the screen shows, and what each key does.
+import screen_io { ScreenIo }
 import extra/term_ui as ui
 import extra/tui { Color, Key, Run, Style }
 import ./app { App, GalleryIndex, Loss }
@@ -127,14 +128,14 @@ pub fn show(edit app: App) {
     if event is :key(_, _) and app.screen is :playing { app.loss = none }
 
     // term_ui goes on to suspend the game, and that stops the saving task too.
-    if event is :key(:char('z'), :ctrl) { _ = autosave.save_now(app) }
+    if event is :key(:char('z'), :ctrl) { _ = save_now(app) }
     false
   })
 
   if app.is_asking_to_quit {
     handle_answer(edit app)
   } else if ui.is_pressed(:char('q')) {
-    if autosave.save_now(app) { ui.quit() } else { app.is_asking_to_quit = true }
+    if save_now(app) { ui.quit() } else { app.is_asking_to_quit = true }
   }
 
   // The warning has to come with no key pressed.
@@ -149,6 +150,22 @@ pub fn show(edit app: App) {
 
   // This comes last, so that nothing floats over it.
   if app.is_asking_to_quit { quit_question() }
+}
+
+fn save_now(app: App) -> Bool {
+  autosave.save_now(app, () => {
+    warn_while_waiting()
+    ui.repaint()
+  })
+}
+
+// Writes over the top line, since term_ui draws nothing while a handler waits or once it has ended.
+pub fn warn_while_waiting() {
+  (columns, _) = ScreenIo.size()
+  var line = tui.Frame.new((columns, 1))
+  line.put(0, 0, " Waiting for the disk".pad_end(columns), ink(picture.mist))
+  line.put(columns - 11, 0, " not saved ", ink(picture.coral))
+  _ = ScreenIo.draw("\x1b[H" + tui.format_runs(line.runs()[0], ScreenIo.palette()))
 }
 
 // It floats over the line of keys, so it shows even in a window that has no room for that line.
