@@ -78,7 +78,7 @@
   tests leave the save alone.
 - On a healthy disk a change is saved within a second. With 20,000 moves to undo, the game opens
   within two seconds.
-- "not saved" shows, with no key pressed, while a change that's over 0.95 seconds old isn't on disk.
+- "not saved" shows, with no key pressed, while a change that's over 0.9 seconds old isn't on disk.
   No move waits for the disk.
 - The game saves before it ends. `q` and Ctrl-C wait as long as that takes, and a signal up to 20
   seconds, which includes finishing a write that was under way.

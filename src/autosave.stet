@@ -5,14 +5,14 @@ import ./app { App, Loss }
 import ./save { Records, Save }
 import ./save_folder { Access }
 
-// The pause after a write. It spares the disk, and leaves most of a second for the next one.
+// Writes begin this far apart. That spares the disk, and leaves most of a second for each one.
 const rest = 200ms
 
 // The pause between a second game's tries at the folder, which it has to take within two seconds.
 const rest_while_waiting = 500ms
 
 // How long a change may go unsaved with no warning. The rest of its second is for drawing that.
-const patience = 950ms
+const patience = 900ms
 
 // A wait this short isn't worth a word.
 const moment = 40ms
@@ -213,8 +213,9 @@ fn write_changes(edit access: Access?) {
   while not Autosave.is_closed() {
     is_waiting = access is some(:waiting(_))
     _ = write_wanted.wait_until(() => is_waiting or Autosave.is_busy() or Autosave.is_closed())
+    next = Clock.monotonic() + rest
     check_and_write(edit access)
-    pause = if access is some(:waiting(_)) { rest_while_waiting } else { rest }
+    pause = if access is some(:waiting(_)) { rest_while_waiting } else { next - Clock.monotonic() }
     _ = write_wanted.wait_until(pause, () => Autosave.is_hurried() or Autosave.is_closed())
   }
 }
