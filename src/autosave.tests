@@ -823,3 +823,51 @@ test "so it is at any pace" (flush: u8, pauses: Pauses, parting: Parting) with s
     check_warning(:slow(10ms * Int(flush)), pauses, parting)
   })
 }
+
+const clash = "not saved: gallery 1 clashes"
+
+fn Game.comes_to_show(self, text: Str) -> Bool { becomes_true(2s, () => @shows(text)) }
+
+test "a clash is explained, and undoing ends it even after a crossing" with scenarios {
+  scenarios.run(main.main, autostart: false, settings: ["XDG_STATE_HOME=state"], () => {
+    (first, second) = two_games()
+    second.press("xxklllllllllk\rkkl", " 3 moves")
+    wait(1s)
+    expect second.shows("not saved  3 moves")
+    expect first.end_by("kq") == 0 and second.comes_to_show(clash)
+    second.press("gk\r" + "u".repeat(20) + "gj\r", "Four Corners")
+    expect second.takes_over()
+    second.process.signal(:kill)
+
+    game = Game.start()
+    expect game.shows("Four Corners") and game.shows(" 3 moves")
+    game.press("g", "crossed in 15 moves")
+    game.press("k\r", "Three Notches")
+    wait(1s)
+    expect game.shows(" 3 moves") and saved_game().visit().board.player == Spot { x: 2, y: 4 }
+    game.press("u", " 2 moves")
+    expect game.end_by("q") == 0 and saved_game().visit().board.player == Spot { x: 2, y: 5 }
+  })
+}
+
+test "undoing more than my own moves ends a clash" with scenarios {
+  scenarios.run(main.main, autostart: false, settings: ["XDG_STATE_HOME=state"], () => {
+    (first, second) = two_games()
+    expect first.end_by("kq") == 0
+    second.press("xuuugj\r", "Four Corners")
+    expect second.takes_over()
+    second.press("g", "3 moves so far")
+  })
+}
+
+test "a restart doesn't end a clash" with scenarios {
+  scenarios.run(main.main, autostart: false, settings: ["XDG_STATE_HOME=state"], () => {
+    (first, second) = two_games()
+    expect first.end_by("kq") == 0
+    written = read_file_bytes(save_path)
+    second.press("xrgj\r", "Four Corners")
+    wait(2s)
+    expect second.shows(clash) and second.end_by("\x03") == 130
+    expect read_file_bytes(save_path) == written
+  })
+}
