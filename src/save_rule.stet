@@ -98,6 +98,26 @@ pub proof fn taking_over_loses_nothing(ours: Save, found: Save, loaded: Save, ti
   }
 }
 
+pub spec fn history_in(saved: Save, title: Text) -> [Change] {
+  if saved.records.get(title) is some(record) { record.history } else { [] }
+}
+
+// The gallery isn't open, and undo alone leads from what was loaded to where it is now.
+pub spec fn is_undone_and_left(ours: Save, loaded: Save, title: Text) -> Bool {
+  now = history_in(ours, title)
+  before = history_in(loaded, title)
+  title != ours.open and now.size <= before.size and before[..now.size] == now
+}
+
+// Whatever the bests are, and however far undo has gone.
+pub proof fn there_is_a_way_out(ours: Save, found: Save, loaded: Save) {
+  claim if (every title: Text {
+    if is_behind(ours, found, loaded, title) { is_undone_and_left(ours, loaded, title) }
+  }) {
+    ours.news_in(found, loaded) is not none
+  }
+}
+
 pub proof fn legal_play_begins_legally(start: Board, history: [Change], size: Int) {
   require 0 <= size <= history.size
   claim if is_legal(start, history) { is_legal(start, history[..size]) }
