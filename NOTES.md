@@ -1,11 +1,7 @@
 # Notes
 
 ## Open questions about the spec
-- What should a second game do if, since it started, another game has saved moves or a best in a
-  gallery that it has open or has played in? The ticket has it take over, but a save holds one game
-  of each gallery, so that would break rule 15. For now it goes on waiting and says "not saved". It
-  could take over and keep the other's save as a copy, but the game would then reopen without that
-  progress.
+None.
 
 ## Rules that must always hold
 1. A floor is there exactly when three or four notches point along all of its edges, and nothing
@@ -120,10 +116,12 @@
 - `q`, Ctrl-C, Ctrl-Z and signals take over a free folder at once, and save.
 - Taking over leaves the screen, the open gallery, a held disc, a replay and the question about
   quitting as they are.
-- What other games have saved meanwhile isn't lost. It's taken in for each gallery that this game
-  hasn't changed and doesn't have open, unless that would worsen a best. In any other gallery, this
-  game's undo has to reach the saved position by the same moves, and its best has to be as good.
-  Otherwise it goes on waiting, and leaves the folder free for others.
+- What other games have saved meanwhile isn't lost. A gallery is left as it is if this game's undo
+  reaches the saved position by the same moves, and its best is as good. Otherwise it clashes if it's
+  open, or has moves or restarts of this game's own that haven't been undone.
+- Any other gallery gets the saved position and undo history, and the better of the two bests, even
+  while another clashes. So undoing my own moves or more, and opening another gallery, ends a clash.
+- A game that clashes goes on waiting, and leaves the folder free for others.
 - Moves that the other game only undid come back, since this game still has them.
 - A save that can't all be restored when it's taken over is kept first, and the status line says so
   until the next key in play. Keys in the list, the help or a replay leave that for the return. If

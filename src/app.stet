@@ -74,7 +74,7 @@ pub fn App.to_save(self) -> Save {
   Save { open: @gallery().title, records }
 }
 
-// Takes in what another game has saved, from `Save.news_in`. That gives only records that fit and
+// Takes in what another game has saved, from `Save.compare`. That gives only records that fit and
 // worsen no best.
 pub fn App.take_in(edit self, news: Records) {
   claim identical(self, App { ..old self, progress: @progress })

@@ -2,7 +2,7 @@
 import io
 import tasks
 import ./app { App, Loss }
-import ./save { Records, Save }
+import ./save { Comparison, Records, Save }
 import ./save_folder { Access }
 
 // Writes begin this far apart. That spares the disk, and leaves most of a second for each one.
@@ -39,6 +39,7 @@ pub shared port Autosave = Ledger {
   begin_write,
   end_write,
   accept,
+  forget_clashes,
   note_loss,
   take_findings,
 }
@@ -60,9 +61,11 @@ pub type Ledger {
   pending_since: MonotonicTime? = none,
   // A game that's waiting for the folder counts as one whose last write failed.
   has_failed: Bool,
-  // What taking over has found, until the screen takes it: the records that other games have saved,
-  // which every write has to include, and whether a save that didn't fit was kept.
-  news: Records = Map(),
+  // The save that a waiting game last found, and how this game compares with it. Every write has to
+  // include the news, until the screen takes it.
+  found: Save,
+  comparison: Comparison = Comparison {},
+  // Whether taking over has kept a save that didn't fit, until the screen takes this.
   loss: Loss? = none,
 }
 
@@ -72,6 +75,7 @@ pub fn Ledger.new(opened: App, access: Access?) -> Ledger {
     may_write: access is not none,
     latest: loaded,
     saved: loaded,
+    found: loaded,
     // A save that didn't fit is replaced at once, or the next start would report it again.
     has_pending: opened.loss is :old_save_kept,
     has_failed: access is some(:waiting(_)),
@@ -132,7 +136,7 @@ fn Ledger.end_check(edit self, is_still_saved: Bool) {
 
 fn Ledger.begin_write(edit self) -> (Save, Records) {
   (@has_pending, @pending_since, @is_writing) = (false, none, true)
-  (@latest, @news)
+  (@latest, @comparison.news)
 }
 
 // `written` is none if the write failed.
@@ -147,11 +151,14 @@ fn Ledger.end_write(edit self, take written: Save?) {
 
 // Returns whether this game may write over the save that it has found.
 fn Ledger.accept(edit self, found: Save) -> Bool {
-  claim if result { @latest.news_in(found, @saved) == @news } else { @news == old @news }
+  claim @comparison == @latest.compare(found, @saved) and result == @comparison.clashes.is_empty()
 
-  @news = @latest.news_in(found, loaded: @saved) else return false
-  true
+  (@found, @comparison) = (found, @latest.compare(found, loaded: @saved))
+  @comparison.clashes.is_empty()
 }
+
+// The game is now waiting for some other reason, or not at all.
+fn Ledger.forget_clashes(edit self) { @comparison.clashes = Set() }
 
 // The screen has to show this before the next key, which would take it away.
 fn Ledger.note_loss(edit self, loss: Loss?) {
@@ -160,12 +167,20 @@ fn Ledger.note_loss(edit self, loss: Loss?) {
 }
 
 fn Ledger.take_findings(edit self) -> (Records, Loss?) {
-  if not @news.is_empty() {
-    @saved = @saved.taking_in(@news)
-    @offer(@latest.taking_in(@news))
+  // The last key may have ended a clash, and the next may open that gallery again.
+  if not @comparison.clashes.is_empty() { @comparison = @latest.compare(@found, loaded: @saved) }
+
+  news = replace(edit @comparison.news, Map())
+  if not news.is_empty() {
+    // A better best of this game's own is in the news, but not on the disk.
+    for title, theirs in @found.records {
+      if news.has(title) { @saved.records[title] = theirs }
+    }
+
+    @offer(@latest.taking_in(news))
   }
 
-  (replace(edit @news, Map()), @loss.take())
+  (news, @loss.take())
 }
 
 // Brings the game up to date with what taking over has found. This has to come before each key, or
@@ -260,7 +275,12 @@ fn take_over(edit access: Access) {
 
   :waiting(busy) = access else return
   _ = Autosave.begin_write()  // The player may move meanwhile, so what to write is asked again.
-  (folder, loss) = (busy.take_over(found => Autosave.accept(found)) catch _ { none }) else return
+  taken = busy.take_over(found => Autosave.accept(found)) catch _ {
+    return Autosave.forget_clashes()
+  }
+
+  (folder, loss) = take taken else return
   access = :own(folder)
+  Autosave.forget_clashes()
   Autosave.note_loss(loss)
 }

@@ -871,3 +871,17 @@ test "a restart doesn't end a clash" with scenarios {
     expect read_file_bytes(save_path) == written
   })
 }
+
+test "a best that was combined with the other game's moves isn't taken for saved" with scenarios {
+  scenarios.run(main.main, autostart: false, settings: ["XDG_STATE_HOME=state"], () => {
+    (first, second) = two_games()
+    expect first.end_by("kq") == 0
+    set_disk_fault(:full)
+    second.press("xxklllllllllk" + "u".repeat(15) + "gj\r", "Four Corners")
+    expect not second.takes_over()
+    second.press("q", question)
+    set_disk_fault(:ok)
+    expect second.end_by("nq") == 0
+    expect saved_game().progress[0].best == 15 and saved_game().progress[0].visit.move_count == 3
+  })
+}

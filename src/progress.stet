@@ -37,6 +37,12 @@ pub fn Record.includes(self, other: Record) -> Bool {
   @history.first_items(other.history.size) == other.history and is_as_good(@best, other.best)
 }
 
+// Returns this record, with the other's best if that's better.
+pub fn Record.with_best_of(self, other: Record) -> Record {
+  if is_as_good(@best, other.best) { return self }
+  Record { ..self, best: other.best, best_route: other.best_route }
+}
+
 pub fn is_as_good(best: Size?, other: Size?) -> Bool {
   moves = other else return true
   best is some(fewest) and fewest <= moves

@@ -31,37 +31,51 @@ pub fn Save.progress_in(self, gallery: Gallery) -> Progress {
   Progress.restore(gallery.start, record) else Progress.new(gallery.start)
 }
 
-// Returns the records that this game, which began from `loaded`, has to take in before it may write
-// over `found`. It's none if that would lose either game's progress, or change the open gallery.
-pub fn Save.news_in(self, found: Save, loaded: Save) -> Records? {
-  claim (result is not none) == every title: Text {
-    if save_rule.is_behind(self, found, loaded, title) {
-      save_rule.can_give_way(self, found, loaded, title)
-    }
+// What other games have saved since this one loaded. It has to take in `news` before it may write,
+// and may not write at all while a gallery clashes.
+pub data Comparison { news: Records = Map(), clashes: Set<Text> = Set() }
+
+// This game began from `loaded`, and would write over `found`.
+pub fn Save.compare(self, found: Save, loaded: Save) -> Comparison {
+  claim every title: Text {
+    result.clashes.has(title)
+      == (save_rule.is_behind(self, found, loaded, title)
+        and not save_rule.is_undone_and_left(self, loaded, title))
   }
 
-  claim if result is some(taken) {
-    every title: Text {
-      taken.get(title)
-        == if save_rule.is_behind(self, found, loaded, title) {
-          found.records.get(title)
-        } else {
-          none
-        }
-    }
+  claim every title: Text {
+    result.news.has(title)
+      == (save_rule.is_behind(self, found, loaded, title)
+        and save_rule.is_undone_and_left(self, loaded, title))
   }
 
-  var news = Records()
+  claim every title, merged in result.news {
+    found.records.get(title) is some(theirs)
+      and save_rule.gives_way(@records.get(title), theirs, merged)
+  }
+
+  var outcome = Comparison {}
   for title, theirs in found.records {
-    before: read Record? = loaded.records.get(title)
     ours: read Record? = @records.get(title)
-    if before == theirs or (ours is some(played) and played.includes(theirs)) { continue }
-    if ours != before or title == @open { return none }
-    if ours is some(played) and not progress.is_as_good(theirs.best, played.best) { return none }
-    news[title] = theirs
+    if loaded.records.get(title) == theirs or (ours is some(played) and played.includes(theirs)) {
+      continue
+    }
+
+    if title == @open or @has_own_moves(title, loaded) {
+      outcome.clashes.add(title)
+    } else {
+      outcome.news[title] = if ours is some(played) { theirs.with_best_of(played) } else { theirs }
+    }
   }
 
-  news
+  outcome
+}
+
+// A restart counts as a move.
+fn Save.has_own_moves(self, title: Text, loaded: Save) -> Bool {
+  ours = @records.get(title) else return false
+  before = loaded.records.get(title) else return not ours.history.is_empty()
+  before.history.first_items(ours.history.size) != ours.history
 }
 
 pub fn Save.taking_in(self, news: Records) -> Save {

@@ -1,7 +1,7 @@
 import ./app { App, GalleryIndex }
 import ./board { Board, Ground }
 import ./grid { Spot }
-import ./visit { Action }
+import ./visit { Action, Visit }
 
 fn App.play(edit self, keys: Str) {
   for key in keys.chars {
@@ -131,22 +131,35 @@ test "in the open gallery, a game may replace a save only if it has every move a
     ("xxklllllllllk", "hl" + crossed_and_undone + "uu", true),
   )
 
-  news = save_after("jl" + ours).news_in(save_after("jl" + theirs), loaded: save_after("jl"))
-  expect news == if is_covered { Records() } else { none }
+  compared = save_after("jl" + ours).compare(save_after("jl" + theirs), loaded: save_after("jl"))
+  expect compared.news.is_empty() and compared.clashes.is_empty() == is_covered
 }
 
-test "another gallery is taken in, unless both games have played there or its best is worse" {
-  loaded = sample().to_save()
-  var ours = sample(), theirs = sample()
-  theirs.open(0)
-  theirs.play("rk")
-  expect ours.to_save().news_in(theirs.to_save(), loaded)?.keys() == ["Three Notches"]
-  expect ours.to_save().news_in(save_after("k"), loaded) is none
+test "another gallery is taken in with the better best, unless this game has moves there" {
+  cross = "uujlxxklllllllllk"
+  (our_keys, their_keys, best, should_clash) = each<(Text, Text, Size?, Bool)>(
+    ("", "k", none, false),
+    ("xu", "k", none, false),
+    ("uuu", "k", none, false),
+    ("uu", "u", none, false),
+    (cross + "u".repeat(13), "k", 15, false),
+    (cross + "u".repeat(20), "hlxxklllllllllk", 15, false),
+    ("hlxxklllllllllk" + "u".repeat(15), cross + "r", 15, false),
+    ("x", "k", none, true),
+    ("r", "k", none, true),
+    ("uuk", "k", none, true),
+    (cross + "u".repeat(12), "k", 15, true),
+  )
 
-  ours.open(0)
-  ours.play("u")
+  var ours = App.restore(save_after("jl" + our_keys))
   ours.open(1)
-  expect ours.to_save().news_in(theirs.to_save(), loaded) is none
+  theirs = save_after("jl" + their_keys)
+  compared = ours.to_save().compare(theirs, loaded: save_after("jl"))
+  expect compared.clashes.keys() == if should_clash { ["Three Notches"] } else { [] }
+
+  expected = if should_clash { copy ours } else { App.restore(theirs) }
+  ours.take_in(compared.news)
+  expect ours.progress[0].visit == expected.progress[0].visit and ours.progress[0].best == best
 }
 
 // With few galleries, two games often meet in one.
@@ -168,29 +181,27 @@ test "taking over loses nothing that either game has played" (
   their_turns: Turns,
 ) {
   (loaded, ours, theirs) = (sample(), sample_after(our_turns), sample_after(their_turns))
-  news = ours.to_save().news_in(theirs.to_save(), loaded.to_save()) else {
-    expect [0, 1, 2].any(index => {
-      theirs.progress[index].record() != loaded.progress[index].record()
-        and (index == ours.current
-          or ours.progress[index].record() != loaded.progress[index].record())
-    })
-
-    return
-  }
-
+  compared = ours.to_save().compare(theirs.to_save(), loaded.to_save())
   var after = copy ours
-  after.take_in(news)
-  expect after.to_save() == ours.to_save().taking_in(news) and after.visit() == ours.visit()
+  after.take_in(compared.news)
+  expect after.to_save() == ours.to_save().taking_in(compared.news)
   for index, now in after.progress {
-    before = loaded.progress[index].record()
-    if ours.progress[index].record() != before { expect now == ours.progress[index] }
+    (before, played, saved) = (loaded.progress[index], ours.progress[index], theirs.progress[index])
+    is_ours = index == ours.current or not undoes_to(before.visit, played.visit)
+    if is_ours { expect now == played }
+    if played.best is some(best) { expect now.best is some(fewest) and fewest <= best }
 
-    saved = theirs.progress[index]
-    if saved.best is some(best) { expect now.best is some(fewest) and fewest <= best }
-    if saved.record() != before {
-      var undone = copy now.visit
-      while undone.past.size > saved.visit.past.size { undone.undo() }
-      expect undone.board == saved.visit.board and undone.past == saved.visit.past
+    if compared.clashes.has(galleries.all[index].title) {
+      expect is_ours and saved.record() != before.record()
+    } else {
+      if saved.best is some(best) { expect now.best is some(fewest) and fewest <= best }
+      if saved.record() != before.record() { expect undoes_to(now.visit, saved.visit) }
     }
   }
+}
+
+fn undoes_to(from: Visit, to: Visit) -> Bool {
+  var undone = copy from
+  while undone.past.size > to.past.size { undone.undo() }
+  undone.board == to.board and undone.past == to.past and undone.history == to.history
 }

@@ -75,30 +75,7 @@ pub spec fn is_behind(ours: Save, found: Save, loaded: Save, title: Text) -> Boo
     and not has_all_of(ours.records.get(title), theirs)
 }
 
-// The gallery isn't open, is as it was loaded, and has no best that's better than the saved one.
-pub spec fn can_give_way(ours: Save, found: Save, loaded: Save, title: Text) -> Bool {
-  title != ours.open
-    and ours.records.get(title) == loaded.records.get(title)
-    and if ours.records.get(title) is some(record) and record.best is some(best) {
-      found.records.get(title) is some(theirs) and theirs.best is some(fewest) and fewest <= best
-    }
-}
-
-pub proof fn taking_over_loses_nothing(ours: Save, found: Save, loaded: Save, title: Text) {
-  // What another game has saved since this one loaded is still there.
-  claim if ours.news_in(found, loaded) is some(news) and found.records.get(title) is some(theirs) {
-    loaded.records.get(title) == theirs
-      or has_all_of(ours.taking_in(news).records.get(title), theirs)
-  }
-
-  // So is what this game has played, or has open.
-  claim if ours.news_in(found, loaded) is some(news)
-      and (title == ours.open or ours.records.get(title) != loaded.records.get(title)) {
-    ours.taking_in(news).records.get(title) == ours.records.get(title)
-  }
-}
-
-pub spec fn history_in(saved: Save, title: Text) -> [Change] {
+spec fn history_in(saved: Save, title: Text) -> [Change] {
   if saved.records.get(title) is some(record) { record.history } else { [] }
 }
 
@@ -109,12 +86,42 @@ pub spec fn is_undone_and_left(ours: Save, loaded: Save, title: Text) -> Bool {
   title != ours.open and now.size <= before.size and before[..now.size] == now
 }
 
-// Whatever the bests are, and however far undo has gone.
-pub proof fn there_is_a_way_out(ours: Save, found: Save, loaded: Save) {
-  claim if (every title: Text {
-    if is_behind(ours, found, loaded, title) { is_undone_and_left(ours, loaded, title) }
-  }) {
-    ours.news_in(found, loaded) is not none
+// The gallery gets the other game's position and undo history, and the better of the two bests.
+pub spec fn gives_way(ours: Record?, theirs: Record, merged: Record) -> Bool {
+  if ours is some(played)
+      and played.best is some(best)
+      and not (theirs.best is some(fewest) and fewest <= best) {
+    merged == Record { ..theirs, best, best_route: played.best_route }
+  } else {
+    merged == theirs
+  }
+}
+
+pub proof fn taking_over_loses_nothing(ours: Save, found: Save, loaded: Save, title: Text) {
+  // What another game has saved since this one loaded is still there.
+  claim if not ours.compare(found, loaded).clashes.has(title)
+      and found.records.get(title) is some(theirs) {
+    loaded.records.get(title) == theirs
+      or has_all_of(ours.taking_in(ours.compare(found, loaded).news).records.get(title), theirs)
+  }
+
+  // So is a gallery that this game has open, or has moves of its own in.
+  claim if not is_undone_and_left(ours, loaded, title) {
+    ours.taking_in(ours.compare(found, loaded).news).records.get(title) == ours.records.get(title)
+  }
+
+  // And none of this game's bests gets worse.
+  claim if ours.records.get(title) is some(played) and played.best is some(best) {
+    ours.taking_in(ours.compare(found, loaded).news).records.get(title) is some(record)
+      and record.best is some(fewest)
+      and fewest <= best
+  }
+}
+
+// Whatever the bests are, however far undo has gone, and whichever other galleries clash.
+pub proof fn there_is_a_way_out(ours: Save, found: Save, loaded: Save, title: Text) {
+  claim if is_undone_and_left(ours, loaded, title) {
+    not ours.compare(found, loaded).clashes.has(title)
   }
 }
 
