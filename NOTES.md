@@ -121,7 +121,9 @@ None.
   open, or has moves or restarts of this game's own that haven't been undone.
 - Any other gallery gets the saved position and undo history, and the better of the two bests, even
   while another clashes. So undoing my own moves or more, and opening another gallery, ends a clash.
-- A game that clashes goes on waiting, and leaves the folder free for others.
+- A game that clashes goes on waiting, and leaves the folder free for others. Its warning reads "not
+  saved: gallery 1 clashes", with the lowest such number, but just "not saved" while another game has
+  the folder, or below 80 columns.
 - Moves that the other game only undid come back, since this game still has them.
 - A save that can't all be restored when it's taken over is kept first, and the status line says so
   until the next key in play. Keys in the list, the help or a replay leave that for the return. If

@@ -1,7 +1,8 @@
 // Saves the game in a task of its own, so that no key waits for the disk.
 import io
 import tasks
-import ./app { App, Loss }
+import ./app { App, GalleryIndex, Loss }
+import ./galleries
 import ./save { Comparison, Records, Save }
 import ./save_folder { Access }
 
@@ -28,6 +29,7 @@ pub shared port Autosave = Ledger {
   hurry,
   should_warn,
   time_to_warning,
+  first_clash,
   last_saved,
   on_disk,
   is_pending,
@@ -108,6 +110,10 @@ fn Ledger.should_warn(self) -> Bool {
 
 // Returns none if every change is on disk.
 fn Ledger.time_to_warning(self) -> Duration? { (try @unsaved_since) + patience - Clock.monotonic() }
+
+fn Ledger.first_clash(self) -> GalleryIndex? {
+  galleries.all.find_where(gallery => @comparison.clashes.has(gallery.title))
+}
 
 fn Ledger.last_saved(self) -> Save { @saved }
 

@@ -6,7 +6,7 @@ import server/scenarios {
   wait, write_file,
 }
 import ./floors
-import ./grid { Spot }
+import ./grid { Side, Spot }
 import ./main
 
 const save_path = "state/floors/progress"
@@ -883,5 +883,57 @@ test "a best that was combined with the other game's moves isn't taken for saved
     set_disk_fault(:ok)
     expect second.end_by("nq") == 0
     expect saved_game().progress[0].best == 15 and saved_game().progress[0].visit.move_count == 3
+  })
+}
+
+// Returns the keys that open a gallery, and take a step there.
+fn step_in(index: GalleryIndex) -> Text {
+  start = galleries.all[index].start
+  keys = [("k", Side.north), ("l", :east), ("j", :south), ("h", :west)].filter(((_, side)) => {
+    _ = start.after(:walk(side)) catch _ { return false }
+    true
+  })
+
+  "g" + "k".repeat(11) + "j".repeat(index) + "\r" + keys[0].0
+}
+
+test "the warning names the lowest gallery that clashes, on every screen" with scenarios {
+  set_time_limit(120s)
+  scenarios.run(main.main, autostart: false, settings: ["XDG_STATE_HOME=state"], () => {
+    (first, second) = (Game.start(), Game.start())
+    index = each(0, 5, 10)
+    second.process.type_text(step_in(11) + step_in(index))
+    expect first.end_by(step_in(11) + "r" + step_in(index) + "rq") == 0
+    wait(1s)
+    for keys in ["", "?", "?g", "gs", "sq"] {
+      second.process.resize(80, 24)
+      second.process.type_text(keys)
+      wait(100ms)
+      expect second.screen().lines()[0].contains("not saved: gallery {index + 1} clashes")
+      second.process.resize(52, 17)
+      wait(100ms)
+      expect second.screen().lines()[0].contains("not saved") and not second.shows("clashes")
+    }
+  })
+}
+
+test "one clash ends at once while another remains, and is named only while it's the reason"
+    with scenarios {
+  scenarios.run(main.main, autostart: false, settings: ["XDG_STATE_HOME=state"], () => {
+    (first, second) = two_games()
+    second.press("xgj\rk", " 1 move")
+    expect first.end_by("hlhgj\rjq") == 0 and second.comes_to_show(clash)
+    second.press("gk\rugj\rgk\r", "not saved: gallery 2 clashes  5 moves")
+
+    third = Game.start()
+    expect third.takes_over() and second.comes_to_show("not saved  5 moves")
+    expect third.end_by("q") == 0 and second.comes_to_show("not saved: gallery 2 clashes")
+    if each(false, true) {
+      remove_folder()
+      expect second.comes_to_show("not saved  5 moves")
+    } else {
+      remove_file(save_path)
+      expect second.takes_over() and saved_game().visit().move_count == 5
+    }
   })
 }

@@ -342,9 +342,14 @@ fn title_line(app: App, detail: Str) {
 }
 
 fn saving_warning() {
-  if Autosave.should_warn() {
-    ui.label("not saved", style: ink(picture.coral), width: :fixed(9))
+  // In a narrow window, the reason would crowd out the title and the count.
+  warning = if Autosave.first_clash() is some(index) and ScreenIo.size().0 >= 80 {
+    "not saved: gallery {index + 1} clashes"
+  } else {
+    "not saved"
   }
+
+  ui.label(warning, style: ink(picture.coral), width: :fixed(warning.size))
 }
 
 fn islands(shown: Visit) {
