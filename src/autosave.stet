@@ -27,6 +27,7 @@ pub const changed = tasks.Notify.new()
 pub shared port Autosave = Ledger {
   offer,
   hurry,
+  is_failing,
   should_warn,
   time_to_warning,
   first_clash,
@@ -97,15 +98,16 @@ fn Ledger.want_write(edit self) {
   write_wanted.wake_all()
 }
 
-// Cuts the rest short, has the save checked, and has a write that failed tried again.
+// Cuts the rest short, and has the save checked.
 fn Ledger.hurry(edit self) {
-  @has_pending = @has_pending or @has_failed
   @has_hurry = @may_write or not @saved.records.is_empty()
   write_wanted.wake_all()
 }
 
+fn Ledger.is_failing(self) -> Bool { not @may_write or @has_failed }
+
 fn Ledger.should_warn(self) -> Bool {
-  not @may_write or @has_failed or (@time_to_warning() is some(left) and left <= 0s)
+  @is_failing() or (@time_to_warning() is some(left) and left <= 0s)
 }
 
 // Returns none if every change is on disk.
@@ -134,8 +136,10 @@ fn Ledger.close(edit self) {
 
 fn Ledger.is_closed(self) -> Bool { @is_over }
 
+// A save that has gone is written again, and so is one whose last write failed.
 fn Ledger.end_check(edit self, is_still_saved: Bool) {
   (@has_hurry, @is_gone) = (false, not is_still_saved)
+  @has_pending = @has_pending or @has_failed
   if @is_gone { @want_write() }
   changed.wake_all()
 }
@@ -183,7 +187,9 @@ fn Ledger.take_findings(edit self) -> (Records, Loss?) {
       if news.has(title) { @saved.records[title] = theirs }
     }
 
-    @offer(@latest.taking_in(news))
+    // Every write has included the news, so it isn't a change that could be late.
+    (@latest, @has_pending) = (@latest.taking_in(news), true)
+    write_wanted.wake_all()
   }
 
   (news, @loss.take())
@@ -209,7 +215,9 @@ pub fn save_now(game: App, warn: fn()) -> Bool {
 fn await_save(warn: fn()) {
   Autosave.hurry()
   _ = changed.wait_until(() => not Autosave.is_busy() or Autosave.time_to_warning() is not none)
-  left = Autosave.time_to_warning() else 0s
+
+  // A game that's failing says so already.
+  left = if Autosave.is_failing() { patience } else { Autosave.time_to_warning() else 0s }
   if changed.wait_until(max(left, moment), () => not Autosave.is_busy()) { return }
   warn()
   _ = changed.wait_until(() => not Autosave.is_busy())

@@ -937,3 +937,42 @@ test "one clash ends at once while another remains, and is named only while it's
     }
   })
 }
+
+test "q in a waiting game leaves the top line alone while it tries the lock" with scenarios {
+  scenarios.run(main.main, autostart: false, settings: ["XDG_STATE_HOME=state"], () => {
+    (_, second) = two_games()
+    second.press("x", " 3 moves")
+    wait(each(850ms, 2s))
+    second.press("q", question)
+    expect not second.process.terminal_output().contains("Waiting for the disk")
+  })
+}
+
+test "on a slow disk, the warning goes with the write that takes over" with scenarios {
+  scenarios.run(main.main, autostart: false, settings: ["XDG_STATE_HOME=state"], () => {
+    (first, second) = two_games()
+    second.press("gj\rk", " 1 move")
+    first.press("k", " 3 moves")
+    wait(1s)
+    set_disk_fault(:slow(3s))
+    first.process.signal(:kill)
+    wait(7s)
+    expect not second.shows("not saved")
+    scenarios.power_loss()
+    expect saved_game().progress[..2].map(progress => progress.visit.move_count) == [3, 1]
+  })
+}
+
+test "a write that fails while the game is ending is tried again" with scenarios {
+  scenarios.run(main.main, autostart: false, settings: ["XDG_STATE_HOME=state"], () => {
+    game = after_crossing()
+    set_disk_fault(:slow(1s))
+    game.press("u", " 14 moves")
+    wait(100ms)
+    game.process.signal(:term)
+    main_host().edit_disk(disk => { disk.failing_syncs = 1 })
+    expect game.process.wait_for_exit(10s) == 143
+    scenarios.power_loss()
+    expect saved_game().visit().move_count == 14
+  })
+}
