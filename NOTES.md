@@ -30,7 +30,8 @@ None.
 16. Only one game at a time writes to the folder, and none writes to a folder that has replaced the
     one that it found.
 17. A game that doesn't say "not saved" has saved all but my last second of play, however slow the
-    disk.
+    disk. But a save that something else deletes or changes is only noticed at the next write, or on
+    ending.
 
 ## Other rules
 - A pillar or another disc that stands on an edge interrupts it. The player doesn't, and nor do
