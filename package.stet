@@ -5,3 +5,9 @@ limits src/main.stet
   may run nothing
   may edit $XDG_STATE_HOME/floors, $HOME/.local/state/floors
   only src/save_folder may use files
+
+// This script plays the built game, and looks at the save that it makes in an empty folder.
+limits test/run.stet
+  may run $PROGRAM *
+  may edit state/floors
+  only test/run may use files

@@ -1,10 +1,16 @@
 // Plays the first gallery and a long game in the built program, PROGRAM, on a terminal of its own.
 // Then it reopens that game, after q and after a kill, and has a second game take it over. MOVES is
-// its length, in whole hundreds.
+// its length, in whole hundreds. Last, it floods a game of 20,000 moves with keys.
 import exec
+import io
 import settings
 import tasks
 import extra/tui
+import /src/app { App }
+import /src/grid { Spot }
+import /src/save { Save }
+
+const save_path: Path = "state/floors/progress"
 
 // `screen` is a terminal emulator, which plays the program's output.
 type Game { child: exec.Child, screen: tui.Pane, is_waiting: Bool }
@@ -27,10 +33,11 @@ fn Game.start(is_waiting: Bool = false) -> Game {
 
 fn Game.shows(self, text: Str) -> Bool { @screen.frame(0).text().contains(text) }
 
-fn Game.read_more(edit self, awaited: Str) {
+fn Game.read_more(edit self, awaited: Str, patience: Duration = 10s) {
   terminal = Exec.stream(@child, :input) else panic("it has no terminal")
-  output = tasks.limit_waits(10s, () => terminal.next()) catch _ { none }
+  output = tasks.limit_waits(patience, () => terminal.next()) catch _ { none }
   _ = @screen.push(output else panic("it didn't show {awaited}, but {@screen.frame(0).text()}"))
+  if @shows("not saved") and not @is_waiting { panic("it warned: {@screen.frame(0).text()}") }
 }
 
 // Types the keys, and waits for the screen to show the text.
@@ -92,6 +99,7 @@ fn main() {
   third.quit()
 
   take_over(moves + 1)
+  flood()
 }
 
 // The saved game has this many moves, and a disc is at hand.
@@ -117,4 +125,50 @@ fn take_over(moves: Int) {
   var third = Game.start()
   third.press("", count(moves + 1))
   third.quit()
+}
+
+// Replaces the save with one that has `lh` over and over.
+fn save_steps(moves: Int) {
+  var game = App.new()
+  for step in 0..moves {
+    game.act(:step(if step % 2 == 0 { :east } else { :west }))
+  }
+
+  io.save(save_path, game.to_save().encode())
+}
+
+fn saved_player() -> Spot {
+  saved = Save.decode(io.read(save_path)) else panic("there's no good save")
+  App.restore(saved).visit().board.player
+}
+
+// Panics if the save stands still for half a second, until this is canceled.
+fn expect_steady_saves() {
+  var size = 0, since = Clock.monotonic()
+  while tasks.sleep(5ms) is :woke {
+    details = (io.stat(save_path) catch _ { none }) else continue
+    if details.size != size { (size, since) = (details.size, Clock.monotonic()) }
+    if Clock.monotonic() - since > 500ms { panic("it didn't save for half a second") }
+  }
+}
+
+fn flood() {
+  save_steps(20_000)
+  var first = Game.start()
+  first.press("", count(20_000))
+  first.press("lh".repeat(1000), "")
+  tasks.cancel_when(
+    () => while not first.shows(count(22_000)) { first.read_more("22,000 moves", 60s) },
+    expect_steady_saves,
+  )
+
+  _ = tasks.sleep(1s)
+  _ = take first
+  if saved_player() != (Spot { x: 1, y: 4 }) { panic("it saved the wrong position") }
+
+  var second = Game.start()
+  second.press("", count(22_000))
+  second.press("u", count(21_999))
+  second.quit()
+  if saved_player() != (Spot { x: 2, y: 4 }) { panic("it undid to the wrong position") }
 }
