@@ -1,5 +1,9 @@
 // These tests play whole sittings through the real main, on a simulated machine.
+import screen_io { ScreenIo }
+import sim
+import terminal
 import unix { SignalKind }
+import extra/term_ui as ui
 import extra/tui
 import server/scenarios {
   HostProcess, becomes_true, main_host, read_file_bytes, remove_file, set_disk_fault, start_command,
@@ -8,6 +12,7 @@ import server/scenarios {
 import ./floors
 import ./grid { Side, Spot }
 import ./main
+import ./view
 
 const save_path = "state/floors/progress"
 const first_solution = "jlxxklllllllllk"
@@ -975,4 +980,58 @@ test "a write that fails while the game is ending is tried again" with scenarios
     scenarios.power_loss()
     expect saved_game().visit().move_count == 14
   })
+}
+
+// Keys take no time on a simulated machine. So this is the game as main puts it together, but for
+// each move's keeping the screen's core busy, as it does in a long game.
+fn sluggish_main(move_time: Duration) -> u8 {
+  _ = terminal.full_screen(20s, screen => with ScreenIo = screen.io() {
+    var (game, access) = save_folder.open()
+    with Autosave = Ledger.new(game, access) {
+      during(
+        access,
+        view.warn_while_waiting,
+        () => ui.run(edit game, ui.Options { redraw_on: changed }, (edit draft, edit provider) => {
+          before = draft.visit().move_count
+          catch_up(edit draft)
+          with ui.View = edit provider { view.show(edit draft) }
+          Autosave.offer(draft.to_save())
+          if draft.visit().move_count != before { sim.block_core(move_time) }
+        }),
+      )
+    }
+  }) catch e {
+    panic("{e}")
+  }
+
+  0
+}
+
+test "however long the screen spends on keys, a healthy disk keeps up and brings no warning" (
+  hundredths: u8,
+) with scenarios {
+  set_time_limit(120s)
+  move_time = 10ms + 10ms * Int(hundredths)
+  scenarios.run(
+    () => sluggish_main(move_time),
+    autostart: false,
+    settings: ["XDG_STATE_HOME=state"],
+    () => {
+      game = Game.start()
+      expect game.end_by("lh") is none
+      wait(2 * move_time + 1s)
+
+      // These keys last at least three seconds. The disk has every move that's half a second old.
+      (started, pairs) = (Clock.monotonic(), 1500 / move_time.ms() + 1)
+      game.process.type_text("lh".repeat(pairs))
+      while saved_game().visit().move_count < 2 + 2 * pairs {
+        wait(100ms)
+        made = (Clock.monotonic() - started - 500ms).ms().floor_div(move_time.ms()) + 1
+        expect saved_game().visit().move_count >= 2 + min(made, 2 * pairs)
+      }
+
+      wait(move_time + 1s)
+      expect not game.process.terminal_output().contains("not saved")
+    },
+  )
 }
