@@ -32,6 +32,8 @@ None.
 17. A game that doesn't say "not saved" has saved all but my last second of play, however slow the
     disk. But a save that something else deletes or changes is only noticed at the next write, or on
     ending.
+18. On a healthy disk a change is saved within a second, and "not saved" never shows for being late,
+    however fast the keys come, with 20,000 moves to undo as with none.
 
 ## Other rules
 - A pillar or another disc that stands on an edge interrupts it. The player doesn't, and nor do
@@ -73,8 +75,7 @@ None.
   refusal shows, and the gold disc is the first beside the player, clockwise from north.
 - The game makes its folder, and writes nowhere else. `--help`, a start without a terminal and the
   tests leave the save alone.
-- On a healthy disk a change is saved within a second. With 20,000 moves to undo, the game opens
-  within two seconds.
+- With 20,000 moves to undo, the game opens within two seconds.
 - "not saved" shows, with no key pressed, while a change that's over 0.9 seconds old isn't on disk.
   No move waits for the disk.
 - The game saves before it ends. `q` and Ctrl-C wait as long as that takes, and a signal up to 20

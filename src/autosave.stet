@@ -1,4 +1,5 @@
-// Saves the game in a task of its own, so that no key waits for the disk.
+// Saves the game on a thread of its own, so that no key waits for the disk, and no write for a key.
+import cores
 import io
 import tasks
 import ./app { App, GalleryIndex, Loss }
@@ -23,8 +24,10 @@ const write_wanted = tasks.Notify.new()
 // The saving task has something new for the screen.
 pub const changed = tasks.Notify.new()
 
-// What the screen and the saving task know about each other.
-pub shared port Autosave = Ledger {
+// What the screen and the saving task know about each other. Either may act between two of the
+// other's calls, so whatever has to change together does so in one method.
+pub locked port Autosave = Ledger {
+  take_access,
   offer,
   hurry,
   is_failing,
@@ -48,6 +51,8 @@ pub shared port Autosave = Ledger {
 }
 
 pub type Ledger {
+  // This is here only until the saving task starts.
+  access: Access?,
   may_write: Bool,
   latest: Save,
   // What this game last loaded or wrote.
@@ -72,7 +77,7 @@ pub type Ledger {
   loss: Loss? = none,
 }
 
-pub fn Ledger.new(opened: App, access: Access?) -> Ledger {
+pub fn Ledger.new(opened: App, take access: Access?) -> Ledger {
   loaded = opened.to_save()
   Ledger {
     may_write: access is not none,
@@ -82,8 +87,11 @@ pub fn Ledger.new(opened: App, access: Access?) -> Ledger {
     // A save that didn't fit is replaced at once, or the next start would report it again.
     has_pending: opened.loss is :old_save_kept,
     has_failed: access is some(:waiting(_)),
+    access,
   }
 }
+
+fn Ledger.take_access(edit self) -> Access? { @access.take() }
 
 fn Ledger.offer(edit self, take latest: Save) {
   if latest == @latest { return }
@@ -224,21 +232,24 @@ fn await_save(warn: fn()) {
 }
 
 // Saves what's offered while `play` runs, and once more after it. A signal ends only `play`.
-pub fn during<R>(take first_access: Access?, warn: fn(), play: fn() -> R) -> R {
-  var access = first_access
-  tasks.cancel_when_with(
-    edit access,
+pub fn during<R>(warn: concurrent fn(), play: concurrent fn() -> R) -> R {
+  (_, outcome) = tasks.all(
+    // Core 0 is the screen's. A write makes some fifty calls on files, and there each of them would
+    // have to wait its turn behind the keys.
+    () => cores.each(2, core => if core == 1 { tasks.uncanceled(forever, write_changes) }),
     () => {
-      outcome = play()
+      ending = play()
       tasks.uncanceled(forever, () => await_save(warn))
       Autosave.close()
-      outcome
+      ending
     },
-    lent => tasks.uncanceled(forever, () => write_changes(edit lent)),
   )
+
+  outcome
 }
 
-fn write_changes(edit access: Access?) {
+fn write_changes() {
+  var access = Autosave.take_access()
   while not Autosave.is_closed() {
     is_waiting = access is some(:waiting(_))
     _ = write_wanted.wait_until(() => is_waiting or Autosave.is_busy() or Autosave.is_closed())

@@ -986,19 +986,18 @@ test "a write that fails while the game is ending is tried again" with scenarios
 // each move's keeping the screen's core busy, as it does in a long game.
 fn sluggish_main(move_time: Duration) -> u8 {
   _ = terminal.full_screen(20s, screen => with ScreenIo = screen.io() {
-    var (game, access) = save_folder.open()
-    with Autosave = Ledger.new(game, access) {
-      during(
-        access,
-        view.warn_while_waiting,
-        () => ui.run(edit game, ui.Options { redraw_on: changed }, (edit draft, edit provider) => {
+    (opened, access) = save_folder.open()
+    with Autosave = Ledger.new(opened, access) {
+      during(view.warn_while_waiting, () => {
+        var game = copy opened
+        ui.run(edit game, ui.Options { redraw_on: changed }, (edit draft, edit provider) => {
           before = draft.visit().move_count
           catch_up(edit draft)
           with ui.View = edit provider { view.show(edit draft) }
           Autosave.offer(draft.to_save())
           if draft.visit().move_count != before { sim.block_core(move_time) }
-        }),
-      )
+        })
+      })
     }
   }) catch e {
     panic("{e}")

@@ -31,18 +31,16 @@ const time_to_stop = 20s
 // Opens the saved game, and runs the view until it ends.
 fn play() -> ui.Ending {
   (opened, access) = save_folder.open()
-  var app = opened
   options = ui.Options { uses_mouse: false, uses_alt: false, redraw_on: autosave.changed }
-  with Autosave = Ledger.new(app, access) {
-    autosave.during(
-      access,
-      view.warn_while_waiting,
-      () => ui.run(edit app, options, (edit draft, edit provider) => {
+  with Autosave = Ledger.new(opened, access) {
+    autosave.during(view.warn_while_waiting, () => {
+      var app = copy opened
+      ui.run(edit app, options, (edit draft, edit provider) => {
         autosave.catch_up(edit draft)
         with ui.View = edit provider { view.show(edit draft) }
         Autosave.offer(draft.to_save())
-      }),
-    )
+      })
+    })
   }
 }
 
