@@ -983,7 +983,7 @@ test "a write that fails while the game is ending is tried again" with scenarios
 }
 
 // Keys take no time on a simulated machine. So this is the game as main puts it together, but for
-// each move's keeping the screen's core busy, as it does in a long game.
+// each key that changes the count keeping the screen's core busy, as it does in a long game.
 fn sluggish_main(move_time: Duration) -> u8 {
   _ = terminal.full_screen(20s, screen => with ScreenIo = screen.io() {
     (opened, access) = save_folder.open()
@@ -994,8 +994,8 @@ fn sluggish_main(move_time: Duration) -> u8 {
           before = draft.visit().move_count
           catch_up(edit draft)
           with ui.View = edit provider { view.show(edit draft) }
-          Autosave.offer(draft.to_save())
           if draft.visit().move_count != before { sim.block_core(move_time) }
+          Autosave.offer(draft.to_save())
         })
       })
     }
@@ -1025,12 +1025,40 @@ test "however long the screen spends on keys, a healthy disk keeps up and brings
       game.process.type_text("lh".repeat(pairs))
       while saved_game().visit().move_count < 2 + 2 * pairs {
         wait(100ms)
-        made = (Clock.monotonic() - started - 500ms).ms().floor_div(move_time.ms()) + 1
+        made = (Clock.monotonic() - started - 500ms).ms().floor_div(move_time.ms())
         expect saved_game().visit().move_count >= 2 + min(made, 2 * pairs)
       }
 
       wait(move_time + 1s)
       expect not game.process.terminal_output().contains("not saved")
+    },
+  )
+}
+
+test "a game that takes over in the middle of a key loses neither game's moves" with scenarios {
+  scenarios.run(
+    () => sluggish_main(1s),
+    autostart: false,
+    settings: ["XDG_STATE_HOME=state"],
+    () => {
+      (first, second) = (Game.start(), Game.start())
+      first.process.type_text("jl")
+      second.process.type_text("gj\rkg")
+      wait(3s)
+
+      // Opening the first gallery takes a second, and so does the step there.
+      second.process.type_text("k\rk")
+      is_opening = each(true, false)
+      wait(if is_opening { 200ms } else { 1200ms })
+      first.process.signal(:kill)
+      wait(4s)
+      counts = saved_game().progress[..2].map(progress => progress.visit.move_count)
+      if is_opening {
+        expect counts == [3, 1] and second.shows(" 3 moves") and not second.shows("not saved")
+        expect saved_game().visit().board.player == Spot { x: 2, y: 4 }
+      } else {
+        expect counts == [2, 0] and second.shows(clash)
+      }
     },
   )
 }
