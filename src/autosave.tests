@@ -1062,3 +1062,19 @@ test "a game that takes over in the middle of a key loses neither game's moves" 
     },
   )
 }
+
+test "a flood of keys doesn't hide a slow disk" with scenarios {
+  scenarios.run(
+    () => sluggish_main(10ms),
+    autostart: false,
+    settings: ["XDG_STATE_HOME=state"],
+    () => {
+      game = Game.start()
+      set_disk_fault(:slow(3s))
+      game.press("l", " 1 move")
+      game.process.type_text("hl".repeat(150))
+      wait(950ms)
+      expect game.screen().lines()[0].contains("not saved")
+    },
+  )
+}
