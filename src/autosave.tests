@@ -1078,3 +1078,41 @@ test "a flood of keys doesn't hide a slow disk" with scenarios {
     },
   )
 }
+
+// The warning can't come in the middle of a key, and it has a tenth of a second to spare.
+type MoveMillis = Int where 5 <= it <= 50
+type Flush = Int where 0 <= it <= 300
+
+test "however many keys come at once, a move is saved in a second or the game says not" (
+  millis: MoveMillis,
+  hundredths: Flush,
+) with scenarios {
+  set_time_limit(120s)
+  scenarios.run(
+    () => sluggish_main(1ms * millis),
+    autostart: false,
+    settings: ["XDG_STATE_HOME=state"],
+    () => {
+      game = Game.start()
+      expect game.end_by("lh") is none
+      fault: scenarios.DiskFault = each(:slow(10ms * hundredths), :stalled("state/floors"), :full)
+      set_disk_fault(fault)
+      pairs = 1000 / millis
+      game.process.type_text("lh".repeat(pairs))
+      wait(1s)
+      for tenths in 0..20 {
+        due = 2 + min(100 * tenths / millis, 2 * pairs)
+        expect saved_game().visit().move_count >= due
+          or game.screen().lines()[0].contains("not saved")
+        wait(100ms)
+      }
+
+      // The whole top line is put right afterward.
+      set_disk_fault(:ok)
+      game.process.type_text("l")
+      wait(10s)
+      expect game.screen().lines()[0].words().list().join(" ")
+        == "1/12 Three Notches {2 * pairs + 3} moves"
+    },
+  )
+}
