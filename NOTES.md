@@ -78,6 +78,8 @@ None.
 - With 20,000 moves to undo, the game opens within two seconds.
 - "not saved" shows, with no key pressed, while a change that's over 0.9 seconds old isn't on disk.
   No move waits for the disk.
+- Keys that come at once are all played before the screen is drawn again. If "not saved" is due
+  meanwhile, it's written in the middle of the top line, and stays until then.
 - The game saves before it ends. `q` and Ctrl-C wait as long as that takes, and a signal up to 20
   seconds, which includes finishing a write that was under way.
 - On ending and at Ctrl-Z, a game that has the folder writes again if its save is missing or changed.

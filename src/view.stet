@@ -140,6 +140,8 @@ pub fn show(edit app: App) {
 
   // The warning has to come with no key pressed.
   if Autosave.time_to_warning() is some(left) and left > 0s { _ = ui.after("warning", left) }
+  should_warn = Autosave.should_warn()
+  if ui.has_changed("should warn", "{should_warn}") and should_warn { warn_between_keys() }
 
   ui.column(height: :fill, style: ink(picture.mist), () => match app.screen {
     :playing => play_screen(edit app)
@@ -166,6 +168,15 @@ pub fn warn_while_waiting() {
   line.put(0, 0, " Waiting for the disk".pad_end(columns), ink(picture.mist))
   line.put(columns - 11, 0, " not saved ", ink(picture.coral))
   _ = ScreenIo.draw("\x1b[H" + tui.format_runs(line.runs()[0], ScreenIo.palette()))
+}
+
+// Writes in the top line's gap until the next frame. term_ui draws none before it has handled all
+// the keys that came at once, which in a long game can take seconds.
+fn warn_between_keys() {
+  (columns, _) = ScreenIo.size()
+  warning = Run { text: " not saved ", style: ink(picture.coral) }
+  _ = ScreenIo.draw("\x1b[1;{columns / 2}H" + tui.format_runs([warning], ScreenIo.palette()))
+  ui.repaint()
 }
 
 // It floats over the line of keys, so it shows even in a window that has no room for that line.
