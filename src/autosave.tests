@@ -698,25 +698,47 @@ test "a game that may not write asks too, if the save that it loaded has gone" w
 }
 
 // Crosses the first gallery at ten keys a second. Each move has to show at once.
-fn Game.cross_steadily(self, each_time: fn()) {
+fn Game.cross_steadily(self, each_time: fn(), earlier_moves: Int = 0) {
   for index, key in first_solution.char_list() {
     @process.type_text("{key}")
     wait(100ms)
-    expect @shows(" {index + 1} move")
+    expect @shows(" {earlier_moves + index + 1} move")
     each_time()
   }
+}
+
+// Crosses the first gallery, where the warning has to show within a second of the first key.
+fn Game.cross_unsaved(self, earlier_moves: Int) {
+  started = Clock.monotonic()
+  @cross_steadily(() => {
+    expect Clock.monotonic() - started < 1s or @shows("not saved")
+  }, earlier_moves)
 }
 
 test "on a slow disk the game says that it isn't saved, until it is" with scenarios {
   scenarios.run(main.main, autostart: false, settings: ["XDG_STATE_HOME=state"], () => {
     game = Game.start()
     set_disk_fault(:slow(3s))
-    game.cross_steadily(() => {})
+    game.cross_unsaved(earlier_moves: 0)
     wait(2s)
     expect game.shows("not saved") and becomes_true(13s, () => not game.shows("not saved"))
     game.process.signal(:kill)
     scenarios.power_loss()
     expect saved_game().progress[0].best == 15
+  })
+}
+
+test "on a disk that has hung, moves show at once, and the warning goes when it answers"
+    with scenarios {
+  scenarios.run(main.main, autostart: false, settings: ["XDG_STATE_HOME=state"], () => {
+    game = Game.start()
+    game.press("lh", " 2 moves")
+    wait(2s)
+    set_disk_fault(:stalled("state/floors"))
+    game.cross_unsaved(earlier_moves: 2)
+    set_disk_fault(:ok)
+    expect becomes_true(4s, () => not game.shows("not saved")) and game.end_by("q") == 0
+    Game.start().press("g", "crossed in 17 moves")
   })
 }
 
