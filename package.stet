@@ -8,6 +8,6 @@ limits src/main.stet
 
 // This script plays the built game, and looks at the save that it makes in an empty folder.
 limits test/run.stet
-  may run $PROGRAM *
+  may run $PROGRAM *, strace *
   may edit state/floors
   only test/run may use files

@@ -1,6 +1,7 @@
 // Plays the first gallery and a long game in the built program, PROGRAM, on a terminal of its own.
 // Then it reopens that game, after q and after a kill, and has a second game take it over. MOVES is
-// its length, in whole hundreds. Last, it floods a game of 20,000 moves with keys.
+// its length, in whole hundreds. Last, it floods a game of 20,000 moves with keys, and kills one
+// whose disk has stalled in renaming.
 import exec
 import io
 import settings
@@ -16,7 +17,10 @@ const save_path: Path = "state/floors/progress"
 type Game { child: exec.Child, screen: tui.Pane, is_waiting: Bool }
 
 fn Game.start(is_waiting: Bool = false) -> Game {
-  program = settings.program("PROGRAM") else panic("PROGRAM isn't set")
+  Game.start_by(settings.program("PROGRAM") else panic("PROGRAM isn't set"), is_waiting)
+}
+
+fn Game.start_by(program: exec.Command, is_waiting: Bool) -> Game {
   options = exec.Start {
     input: :terminal,
     output: :terminal,
@@ -100,6 +104,7 @@ fn main() {
 
   take_over(moves + 1)
   flood()
+  stall_renaming()
 }
 
 // The saved game has this many moves, and a disc is at hand.
@@ -171,4 +176,38 @@ fn flood() {
   second.press("u", count(21_999))
   second.quit()
   if saved_player() != (Spot { x: 2, y: 4 }) { panic("it undid to the wrong position") }
+}
+
+fn can_trace() -> Bool {
+  probe = exec.run("strace -D -o /dev/null true") catch _ { return false }
+  probe.status is :exited(0)
+}
+
+// No warning is promised here, but the earlier save has to stay whole.
+fn stall_renaming() {
+  if not can_trace() {
+    return Console.print("strace doesn't work here, so no rename was delayed")
+  }
+
+  save_steps(2)
+  program = exec.any_argument(Env.get("PROGRAM") else panic("PROGRAM isn't set"))
+  var first = Game.start_by(
+    "strace -D -f -o /dev/null -e inject=/^rename:delay_enter=5s -- {program}",
+    is_waiting: false,
+  )
+
+  first.press("", count(2))
+  terminal = Exec.stream(first.child, :input) else panic("it has no terminal")
+  for key in "jlxxklllllllllk".bytes {
+    terminal.add([key])
+    _ = tasks.sleep(100ms)
+  }
+
+  _ = tasks.sleep(1500ms)
+  _ = take first
+
+  var second = Game.start()
+  second.press("", count(2))
+  if second.shows("couldn't be restored") { panic("the save wasn't whole") }
+  second.quit()
 }
