@@ -29,11 +29,12 @@ None.
 15. No crash, failed write, bad save or second game destroys progress that was saved.
 16. Only one game at a time writes to the folder, and none writes to a folder that has replaced the
     one that it found.
-17. A game that doesn't say "not saved" has saved all but my last second of play, however slow the
-    disk. But a save that something else deletes or changes is only noticed at the next write, or on
-    ending.
-18. On a healthy disk a change is saved within a second, and "not saved" never shows for being late,
-    however fast the keys come, with 20,000 moves to undo as with none.
+17. Moves never wait for the disk, and a game that doesn't say "not saved" has saved all but my last
+    second of play. A slow disk has one limit: while it stalls in the last step of replacing a file,
+    the screen and the keys may wait with no warning, and the earlier save stays whole. And a save
+    that something else deletes or changes is only noticed at the next write, or on ending.
+18. On a healthy disk, a game that has the folder saves each change within a second and never says
+    "not saved", however fast I type, with 20,000 moves to undo as with none.
 
 ## Other rules
 - A pillar or another disc that stands on an edge interrupts it. The player doesn't, and nor do
@@ -77,7 +78,6 @@ None.
   tests leave the save alone.
 - With 20,000 moves to undo, the game opens within two seconds.
 - "not saved" shows, with no key pressed, while a change that's over 0.9 seconds old isn't on disk.
-  No move waits for the disk.
 - Keys that come at once are all played before the screen is drawn again. If "not saved" is due
   meanwhile, it's written in the middle of the top line, and stays until then.
 - The game saves before it ends. `q` and Ctrl-C wait as long as that takes, and a signal up to 20
