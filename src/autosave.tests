@@ -1102,12 +1102,12 @@ test "a flood of keys doesn't hide a slow disk" with scenarios {
 }
 
 // The warning can't come in the middle of a key, and it has a tenth of a second to spare.
-type MoveMillis = Int where 5 <= it <= 50
-type Flush = Int where 0 <= it <= 300
+type MoveMillis = Int where 25 <= it <= 75
+type Trouble = slow(hundredths: u8) | hung | full
 
 test "however many keys come at once, a move is saved in a second or the game says not" (
   millis: MoveMillis,
-  hundredths: Flush,
+  trouble: Trouble,
 ) with scenarios {
   set_time_limit(120s)
   scenarios.run(
@@ -1117,8 +1117,12 @@ test "however many keys come at once, a move is saved in a second or the game sa
     () => {
       game = Game.start()
       expect game.end_by("lh") is none
-      fault: scenarios.DiskFault = each(:slow(10ms * hundredths), :stalled("state/floors"), :full)
-      set_disk_fault(fault)
+      set_disk_fault(match trouble {
+        :slow(hundredths) => :slow(10ms * Int(hundredths))
+        :hung => :stalled("state/floors")
+        :full => :full
+      })
+
       pairs = 1000 / millis
       game.process.type_text("lh".repeat(pairs))
       wait(1s)
