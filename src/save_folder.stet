@@ -1,7 +1,8 @@
 // The folder that holds the save. No other module touches a file.
 //
-// These calls block their thread on a disk that's slow to answer. So once play has begun, only the
-// saving task may make them.
+// Once play has begun, only the saving task comes here. Helper threads make its calls on files,
+// since a core that's stuck in one would keep the game past a signal's 20 seconds.
+import cores
 import io
 import settings
 import ./app { App, Loss }
@@ -80,8 +81,8 @@ pub fn BusyFolder.take_over(self, may_replace: fn(Save) -> Bool) -> (SaveFolder,
     }
   }
 
-  var folder = lock(@path, @opened)
-  contents = folder.read() else return (folder, none)
+  var folder = cores.without_blocking(() => lock(@path, @opened))
+  contents = cores.without_blocking(() => folder.read()) else return (folder, none)
   folder.replaceable = [contents]
 
   (game, is_whole) = restore(contents)
@@ -95,7 +96,7 @@ pub fn BusyFolder.take_over(self, may_replace: fn(Save) -> Bool) -> (SaveFolder,
 pub fn is_still_saved(access: Access?, saved: Save) -> Bool {
   claim never uses files except [files.read]
 
-  found = read_again(access) catch _ { return false }
+  found = cores.without_blocking(() => read_again(access)) catch _ { return false }
   contents = found else return saved == App.new().to_save()
   Save.decode(contents) is some(now) and (now == saved or access is not some(:own(_)))
 }
@@ -148,10 +149,10 @@ fn read_save(folder: Path) -> List<u8>? {
 // The old save is copied and not moved, so that a kill can't take away the galleries that did fit.
 fn SaveFolder.keep(self, contents: [u8]) -> Bool {
   for number in 1..Int.max_value() {
-    {
+    cores.without_blocking(() => {
       check_in_place(@path, @locked)
       io.save_new("{@path}/progress.old-{number}", contents)
-    } catch e {
+    }) catch e {
       if e is io.Error { reason: :exists, .. } { continue }
       return false
     }
@@ -181,7 +182,7 @@ pub fn SaveFolder.write(edit self, latest: Save) {
       }
   }
 
-  found = @read()
+  found = cores.without_blocking(() => @read())
   if found is some(contents) and not @replaceable.has(contents) and not @keep(contents) {
     fail io.error(@path, :changed)
   }
@@ -189,7 +190,10 @@ pub fn SaveFolder.write(edit self, latest: Save) {
   // A write that fails may have replaced the save all the same.
   encoded = latest.encode()
   @replaceable = if found is some(contents) { [encoded, contents] } else { [encoded] }
-  check_in_place(@path, @locked)  // Keeping a copy may have taken seconds.
-  io.save("{@path}/progress", encoded)
+  cores.without_blocking(() => {
+    check_in_place(@path, @locked)  // Keeping a copy may have taken seconds.
+    io.save("{@path}/progress", encoded)
+  })
+
   @replaceable = [encoded]
 }
