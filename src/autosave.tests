@@ -9,15 +9,12 @@ import server/scenarios {
   HostProcess, becomes_true, main_host, read_file_bytes, remove_file, set_disk_fault, start_command,
   wait, write_file,
 }
+import ./controls
 import ./floors
 import ./grid { Side, Spot }
 import ./main
 import ./view
-
-const save_path = "state/floors/progress"
-const first_solution = "jlxxklllllllllk"
-const question = "Quit and lose your progress? y/n"
-const apology = "Some progress couldn't be restored. The old save has been kept."
+import /test/fixtures { apology, first_solution, folder_path, question, save_path }
 
 type Game { process: HostProcess }
 
@@ -557,7 +554,7 @@ test "a bad save is reported before the next key, even if the write after it is 
 }
 
 fn remove_folder() {
-  main_host().run_function(() => io.remove_tree("state/floors") catch e { panic("{e}") })
+  main_host().run_function(() => io.remove_tree(folder_path) catch e { panic("{e}") })
 }
 
 // Returns a game that has crossed the first gallery, and saved that.
@@ -612,7 +609,7 @@ test "q asks if the folder has gone, unless there's nothing to lose" with scenar
     remove_folder()
     if should_ask { game.press("q", question) }
     expect game.end_by(if should_ask { "y" } else { "q" }) == 0
-    expect not main_host().edit_disk(disk => disk.is_folder("state/floors"))
+    expect not main_host().edit_disk(disk => disk.is_folder(folder_path))
   })
 }
 
@@ -639,7 +636,7 @@ fn Mishap.happen(self) -> List<u8>? {
   if self is :deleted | :folder_in_its_place { remove_file(save_path) }
   if self is :folder_in_its_place { write_file("{save_path}/inside", "") }
   if self is :folder_deleted | :folder_replaced { remove_folder() }
-  if self is :folder_replaced { write_file("state/floors/notes", "") }
+  if self is :folder_replaced { write_file("{folder_path}/notes", "") }
   written
 }
 
@@ -734,7 +731,7 @@ test "on a disk that has hung, moves show at once, and the warning goes when it 
     game = Game.start()
     game.press("lh", " 2 moves")
     wait(2s)
-    set_disk_fault(:stalled("state/floors"))
+    set_disk_fault(:stalled(folder_path))
     game.cross_unsaved(earlier_moves: 2)
     set_disk_fault(:ok)
     expect becomes_true(4s, () => not game.shows("not saved")) and game.end_by("q") == 0
@@ -839,7 +836,7 @@ test "however slow the disk and however I stop, a move is saved in a second or t
     with scenarios {
   set_time_limit(120s)
   scenarios.run(main.main, autostart: false, settings: ["XDG_STATE_HOME=state"], () => {
-    fault: scenarios.DiskFault = each(:slow(450ms), :slow(3s), :stalled("state/floors"))
+    fault: scenarios.DiskFault = each(:slow(450ms), :slow(3s), :stalled(folder_path))
     check_warning(fault, [0, 30], each(Parting.all))
   })
 }
@@ -916,12 +913,12 @@ test "a best that was combined with the other game's moves isn't taken for saved
 // Returns the keys that open a gallery, and take a step there.
 fn step_in(index: GalleryIndex) -> Text {
   start = galleries.all[index].start
-  keys = [("k", Side.north), ("l", :east), ("j", :south), ("h", :west)].filter(((_, side)) => {
+  open_sides = Side.all.filter(side => {
     _ = start.after(:walk(side)) catch _ { return false }
     true
   })
 
-  "g" + "k".repeat(11) + "j".repeat(index) + "\r" + keys[0].0
+  "g" + "k".repeat(11) + "j".repeat(index) + "\r" + controls.key_for(:step(open_sides[0]))
 }
 
 test "the warning names the lowest gallery that clashes, on every screen" with scenarios {
@@ -1119,7 +1116,7 @@ test "however many keys come at once, a move is saved in a second or the game sa
       expect game.end_by("lh") is none
       set_disk_fault(match trouble {
         :slow(hundredths) => :slow(10ms * Int(hundredths))
-        :hung => :stalled("state/floors")
+        :hung => :stalled(folder_path)
         :full => :full
       })
 

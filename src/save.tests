@@ -1,27 +1,18 @@
 import ./app { App, GalleryIndex }
 import ./board { Board, Ground }
+import ./controls
 import ./grid { Spot }
 import ./visit { Action, Visit }
+import /test/fixtures { first_solution }
 
 fn App.play(edit self, keys: Str) {
-  for key in keys.chars {
-    @act(match key {
-      'h' => :step(:west)
-      'j' => :step(:south)
-      'k' => :step(:north)
-      'l' => :step(:east)
-      'x' => :turn(:clockwise)
-      'u' => :undo
-      'r' => :restart
-      else => panic("{key} isn't a move")
-    })
-  }
+  for key in keys.chars { @act(controls.action_for("{key}")) }
 }
 
 // The first gallery is crossed, and the second has three moves.
 fn sample() -> App {
   var game = App.new()
-  game.play("jlxxklllllllllk")
+  game.play(first_solution)
   game.go_on()
   game.play("kkl")
   game
@@ -136,7 +127,7 @@ test "in the open gallery, a game may replace a save only if it has every move a
 }
 
 test "another gallery is taken in with the better best, unless this game has moves there" {
-  cross = "uujlxxklllllllllk"
+  cross = "uu" + first_solution
   (our_keys, their_keys, best, should_clash) = each<(Text, Text, Size?, Bool)>(
     ("", "k", none, false),
     ("xu", "k", none, false),

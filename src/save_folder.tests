@@ -1,12 +1,11 @@
 import file_details
 import sim
 import system { FakeDisk, FakeEnv, FakeLog }
+import /test/fixtures { folder_path, save_path }
 
 with Env = FakeEnv { vars: Map.of_pairs([("XDG_STATE_HOME", "state"), ("HOME", "home")]) },
   Log = FakeLog.new(),
   Fs, Disk, FileInfo, FileControl = FakeDisk.new()
-
-const save_path = "state/floors/progress"
 
 fn after_steps(count: Int) -> Save {
   var game = App.new()
@@ -70,7 +69,7 @@ test "a game that can't reach its save starts afresh, and may not write" {
 }
 
 test "a save that isn't a plain file isn't read, or written over" {
-  io.make_folders("state/floors")
+  io.make_folders(folder_path)
   Fs.files["/dev/endless"] = after_steps(1).encode()
   file_details.make_symlink("/dev/endless", save_path)
   (game, folder) = open()
@@ -86,7 +85,7 @@ test "a second game opens with the saved progress, and waits" {
 
 test "a game doesn't write in a folder that has replaced its own" {
   var first = open_own()
-  io.remove_tree("state/floors")
+  io.remove_tree(folder_path)
   open_and_write(after_steps(2))
   expect first.write(after_steps(1)) fails io.Error { reason: :changed, .. }
   expect Fs.files[save_path] == after_steps(2).encode()
@@ -117,7 +116,7 @@ test "if a bad save can't be kept, what fits is restored and the game may not wr
 test "no crash, power cut or failing disk destroys what was saved" {
   is_bad = each(false, true)
   before = if is_bad { partly_bad_save() } else { after_steps(2).encode() }
-  io.make_folders("state/floors")
+  io.make_folders(folder_path)
   io.save(save_path, before)
 
   simulate(() => sim.with_crashes(() => {
@@ -194,9 +193,9 @@ test "a waiting game doesn't take over a save that it can't read, or another fol
   busy = left_free()
   match each(0..3) {
     0 => Fs.denied = [save_path]
-    1 => io.remove_tree("state/floors")
+    1 => io.remove_tree(folder_path)
     else => {
-      io.rename("state/floors", "state/moved")
+      io.rename(folder_path, "state/moved")
       open_and_write(after_steps(2))
     }
   }
@@ -233,12 +232,12 @@ fn check_writers(happenings: [Happening]) {
         expect saves(edit games[which].0) == may_write
         expect may_write or Fs.files == before
       }
-      :delete_folder | :move_folder => if io.exists("state/floors") {
+      :delete_folder | :move_folder => if io.exists(folder_path) {
         current += 1
-        if happening is :move_folder { io.rename("state/floors", "state/moved-{current}") }
-        io.remove_tree("state/floors")
+        if happening is :move_folder { io.rename(folder_path, "state/moved-{current}") }
+        io.remove_tree(folder_path)
       }
-      :make_folder => io.make_folders("state/floors")
+      :make_folder => io.make_folders(folder_path)
     }
   }
 }

@@ -1,12 +1,12 @@
 import ./autosave { Ledger }
 import ./board { Move }
+import ./controls { Control, key_for }
 import ./grid { Spot }
 import ./inked
+import /test/fixtures { first_solution, question }
 
 // These games can't save. autosave.tests plays those that can.
 with Autosave = Ledger.new(App.new(), access: none)
-
-const first_solution = "jlxxklllllllllk"
 
 type Player { app: App, session: ui.Session }
 
@@ -150,13 +150,6 @@ test "the door ends a gallery, and Enter goes on to the next" {
   expect screen_after("\r").contains("Three Notches")
 }
 
-table step_key(side: Side) -> Str {
-  :north => "k"
-  :east  => "l"
-  :south => "j"
-  :west  => "h"
-}
-
 // Makes a move with the keys, as a person would.
 fn Player.make(edit self, move: Move) {
   if move is not :walk(_) {
@@ -167,25 +160,12 @@ fn Player.make(edit self, move: Move) {
 
   if @app.visit().is_holding != (move is :haul(_)) { _ = @press(" ") }
   _ = @press(match move {
-    :walk(side) | :haul(side) => step_key(side)
-    :turn(_, :clockwise) => "x"
-    :turn(_, :counterclockwise) => "z"
+    :walk(side) | :haul(side) => key_for(:step(side))
+    :turn(_, spin) => key_for(:turn(spin))
   })
 }
 
-table Control | key: Str {
-  north       | "k"
-  east        | "l"
-  south       | "j"
-  west        | "h"
-  turn_left   | "z"
-  turn_right  | "x"
-  hold        | " "
-  switch      | "\t"
-  undo        | "u"
-  restart     | "r"
-}
-
+// A model of what each key does. Keep it apart from `Progress.act`, which it checks.
 fn Control.apply(self, edit played: Visit) {
   if played.board.is_solved() and self is not :undo | :restart { return }
   match self {
@@ -403,8 +383,6 @@ test "with nothing to lose, q quits at once from every screen" {
   expect player.session.has_quit()
 }
 
-const question = "Quit and lose your progress? y/n"
-
 fn is_asked_on(screen: Str) -> Bool { screen.lines().last()?.trim() == question }
 
 fn Player.press_escape(edit self) -> Text {
@@ -505,7 +483,7 @@ test "the top line of every screen says in red that the game isn't saved" {
 
 test "dropped progress is reported until the first key, which still does what it does" {
   (loss, message) = each(
-    (Loss.old_save_kept, "Some progress couldn't be restored. The old save has been kept."),
+    (Loss.old_save_kept, fixtures.apology),
     (Loss.old_save_not_kept, "Some progress couldn't be restored."),
   )
 

@@ -10,8 +10,7 @@ import extra/tui
 import /src/app { App }
 import /src/grid { Spot }
 import /src/save { Save }
-
-const save_path: Path = "state/floors/progress"
+import ./fixtures { first_solution, question, save_path }
 
 // `screen` is a terminal emulator, which plays the program's output.
 type Game { child: exec.Child, screen: tui.Pane, is_waiting: Bool }
@@ -73,7 +72,7 @@ fn count(moves: Int) -> Text { " {moves.with_commas()} moves" }
 fn main() {
   var first = Game.start()
   first.press("", "Three Notches")
-  first.press("jlxxklllllllllk", "Crossed in 15 moves")
+  first.press(first_solution, "Crossed in 15 moves")
   first.press("\r", "Four Corners")
   first.press("gk\r" + "u".repeat(15), "Two notches agree")
   first.press("", " 0 moves")
@@ -118,7 +117,7 @@ fn take_over(moves: Int) {
   if not Exec.signal(first.child, :stop, false) is :done { panic("it can't be suspended") }
   second.press("x", count(moves + 1))
   _ = tasks.sleep(3s)
-  second.press("q", "Quit and lose your progress?")
+  second.press("q", question)
   var onlooker = Game.start(is_waiting: true)
   onlooker.press("", count(moves))
   onlooker.quit()
@@ -198,7 +197,7 @@ fn stall_renaming() {
 
   first.press("", count(2))
   terminal = Exec.stream(first.child, :input) else panic("it has no terminal")
-  for key in "jlxxklllllllllk".bytes {
+  for key in first_solution.bytes {
     terminal.add([key])
     _ = tasks.sleep(100ms)
   }
