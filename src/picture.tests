@@ -3,42 +3,6 @@ import ./board { Board }
 import ./galleries
 import ./notation
 
-fn painted(gallery: Size, moves: Str, scale: Scale = 3) -> Frame {
-  var frame = Frame.new((26 * scale, 7 * scale)), shown = Visit.new(galleries.all[gallery].start)
-  for move in notation.parse_moves(moves) { shown.play(move) }
-  paint(edit frame, shown, scale)
-  frame
-}
-
-// Returns the mark in the middle of a tile, at the usual scale.
-fn mark(frame: Frame, x: Int, y: Int) -> Char {
-  frame.text().lines()[3 * y + 1].char_list()[6 * x + 3]
-}
-
-test "a floor hides the waves, and its tiles get the same dot as land" {
-  expect mark(painted(0, ""), 4, 4) is '~' | ' ' and mark(painted(0, ""), 2, 4) == '·'
-  expect mark(painted(0, "s e e+ e+"), 4, 4) == '·'
-  expect painted(0, "s e e+ e+").text().count("~") < painted(0, "").text().count("~")
-}
-
-test "the disc at hand shows where it points, until it's a corner" {
-  aiming = painted(0, "s e e+")
-  expect mark(aiming, 4, 4) == '\u{2571}' and mark(aiming, 2, 4) == '•'
-  mark_glyph = each("•", "│", "─", "\u{2571}", "\u{2572}")
-  expect not painted(0, "s e e+ e+").text().contains(mark_glyph)
-}
-
-test "a refusal marks the tile where something would sink" {
-  expect mark(painted(0, "w"), 0, 4) == '×'
-}
-
-test "a refusal's cross takes the place of a stroke" {
-  var shown = Visit.new(notation.parse_map("V2 ~~\n@@ ~~\n[]"))
-  expect Seen.new(shown, 3).mark(Spot { x: 1, y: 1 }) == '\u{2572}'
-  shown.step(:east)
-  expect Seen.new(shown, 3).mark(Spot { x: 1, y: 1 }) == '×'
-}
-
 // A painted frame, read back as a player would see it.
 data Seen { cells: List<List<(Char, Style)>>, scale: Scale, margin: (Int, Int) }
 
@@ -50,10 +14,20 @@ fn Seen.new(shown: Visit, scale: Scale, margin: (Int, Int) = (0, 0)) -> Seen {
   Seen { cells, scale, margin }
 }
 
+// Shows the first gallery after these moves, at the usual scale.
+fn Seen.after(moves: Str) -> Seen {
+  var shown = Visit.new(galleries.all[0].start)
+  for move in notation.parse_moves(moves) { shown.play(move) }
+  Seen.new(shown, 3)
+}
+
+fn Seen.count(self, glyph: Char) -> Int { @cells.sum(row => row.count(cell => cell.0 == glyph)) }
+
 fn Seen.cell(self, spot: Spot, across: Int, down: Int) -> (Char, Style) {
   @cells[@margin.1 + @scale * spot.y + down][@margin.0 + 2 * @scale * spot.x + across]
 }
 
+// Returns the mark in the middle of a tile.
 fn Seen.mark(self, spot: Spot) -> Char { @cell(spot, @scale, @scale / 2).0 }
 
 fn Seen.has_figure(self, spot: Spot, figure: Figure, color: Color) -> Bool {
@@ -80,6 +54,30 @@ fn Seen.marks(self, columns: Int, rows: Int) -> Text {
   })
 
   lines.join(" ")
+}
+
+test "a floor hides the waves, and its tiles get the same dot as land" {
+  (start, floored) = (Seen.after(""), Seen.after("s e e+ e+"))
+  expect start.mark(Spot { x: 4, y: 4 }) is '~' | ' ' and start.mark(Spot { x: 2, y: 4 }) == '·'
+  expect floored.mark(Spot { x: 4, y: 4 }) == '·'
+  expect floored.count('~') < start.count('~')
+}
+
+test "the disc at hand shows where it points, until it's a corner" {
+  aiming = Seen.after("s e e+")
+  expect aiming.mark(Spot { x: 4, y: 4 }) == '\u{2571}' and aiming.mark(Spot { x: 2, y: 4 }) == '•'
+  expect Seen.after("s e e+ e+").count(each('•', '│', '─', '\u{2571}', '\u{2572}')) == 0
+}
+
+test "a refusal marks the tile where something would sink" {
+  expect Seen.after("w").mark(Spot { x: 0, y: 4 }) == '×'
+}
+
+test "a refusal's cross takes the place of a stroke" {
+  var shown = Visit.new(notation.parse_map("V2 ~~\n@@ ~~\n[]"))
+  expect Seen.new(shown, 3).mark(Spot { x: 1, y: 1 }) == '\u{2572}'
+  shown.step(:east)
+  expect Seen.new(shown, 3).mark(Spot { x: 1, y: 1 }) == '×'
 }
 
 fn can_stand_on(spot: Spot, position: Board) -> Bool {

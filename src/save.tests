@@ -18,13 +18,21 @@ fn sample() -> App {
   game
 }
 
-test "a game comes back from its bytes as it was" (turns: List<(GalleryIndex, List<Action>)>) {
+// A gallery to open, and what to play there.
+type Turn = (GalleryIndex, List<Action>)
+
+fn sample_after(turns: [Turn]) -> App {
   var game = sample()
   for (index, actions) in turns {
     game.open(index)
     for action in actions { game.act(action) }
   }
 
+  game
+}
+
+test "a game comes back from its bytes as it was" (turns: List<Turn>) {
+  game = sample_after(turns)
   saved = Save.decode(game.to_save().encode()) else panic("it didn't read back")
   reopened = App.restore(saved)
   expect reopened.current == game.current and reopened.to_save() == saved
@@ -155,23 +163,16 @@ test "another gallery is taken in with the better best, unless this game has mov
 
 // With few galleries, two games often meet in one.
 type FirstThree = Int where 0 <= it < 3
-type Turns = List<(FirstThree, List<Action>)>
+type NearTurns = List<(FirstThree, List<Action>)>
 
-fn sample_after(turns: Turns) -> App {
-  var game = sample()
-  for (index, actions) in turns {
-    game.open(index)
-    for action in actions { game.act(action) }
-  }
-
-  game
-}
+fn widen(turns: NearTurns) -> List<Turn> { turns.map(((index, actions)) => (index, actions)) }
 
 test "taking over loses nothing that either game has played" (
-  our_turns: Turns,
-  their_turns: Turns,
+  our_turns: NearTurns,
+  their_turns: NearTurns,
 ) {
-  (loaded, ours, theirs) = (sample(), sample_after(our_turns), sample_after(their_turns))
+  loaded = sample()
+  (ours, theirs) = (sample_after(widen(our_turns)), sample_after(widen(their_turns)))
   compared = ours.to_save().compare(theirs.to_save(), loaded.to_save())
   var after = copy ours
   after.take_in(compared.news)
