@@ -4,7 +4,6 @@ import sim
 import terminal
 import unix { SignalKind }
 import extra/term_ui as ui
-import extra/tui
 import server/scenarios {
   HostProcess, becomes_true, main_host, read_file_bytes, remove_file, set_disk_fault, start_command,
   wait, write_file,
@@ -12,49 +11,17 @@ import server/scenarios {
 import ./controls
 import ./floors
 import ./grid { Side, Spot }
-import ./main
+import ./sittings/game {
+  Game, after_crossing, clash, on_new_machine, remove_folder, saved_game, two_games,
+  on_machine_with,
+}
 import ./view
 import /test/fixtures { apology, first_solution, folder_path, question, save_path }
 
-type Game { process: HostProcess }
+with scenarios
 
-fn Game.start() -> Game {
-  game = Game { process: start_command("", has_terminal: true) }
-  expect becomes_true(2s, () => game.shows("/12"))
-  game
-}
-
-fn Game.screen(self) -> Text {
-  var pane = tui.Pane.new(80, 24, 0)
-  _ = pane.push(@process.terminal_output().bytes)
-  pane.frame(0).text()
-}
-
-fn Game.shows(self, text: Str) -> Bool { @screen().contains(text) }
-
-// Types the keys, and waits for the screen to show the text.
-fn Game.press(self, keys: Str, text: Str) {
-  @process.type_text(keys)
-  for _ in 0..100 {
-    wait(10ms)
-    if @shows(text) { return }
-  }
-
-  panic("it didn't show {text}, but {@screen()}")
-}
-
-// Types the keys, and returns the exit status if the game ends at once.
-fn Game.end_by(self, keys: Str) -> Int? {
-  @process.type_text(keys)
-  @process.wait_for_exit(500ms)
-}
-
-fn saved_game() -> App {
-  App.restore(Save.decode(read_file_bytes(save_path) else []) else panic("there's no good save"))
-}
-
-test "Ctrl-C saves every gallery, but not a replay or what's held" with scenarios {
-  scenarios.run(main.main, autostart: false, settings: ["XDG_STATE_HOME=state"], () => {
+test "Ctrl-C saves every gallery, but not a replay or what's held" {
+  on_new_machine(() => {
     first = Game.start()
     first.press(first_solution + "rgj\rkkl s", "move 0 of 19")
     wait(1500ms)
@@ -74,8 +41,8 @@ test "Ctrl-C saves every gallery, but not a replay or what's held" with scenario
   })
 }
 
-test "a signal saves at once, and a kill loses at most the last second" with scenarios {
-  scenarios.run(main.main, autostart: false, settings: ["XDG_STATE_HOME=state"], () => {
+test "a signal saves at once, and a kill loses at most the last second" {
+  on_new_machine(() => {
     first = Game.start()
     first.press("j", " 1 move")
     first.press("l", " 2 moves")
@@ -95,8 +62,8 @@ test "a signal saves at once, and a kill loses at most the last second" with sce
   })
 }
 
-test "keys that never pause don't hold up the saving" with scenarios {
-  scenarios.run(main.main, autostart: false, settings: ["XDG_STATE_HOME=state"], () => {
+test "keys that never pause don't hold up the saving" {
+  on_new_machine(() => {
     game = Game.start()
     for round in 1..=30 {
       game.process.type_text("lh")
@@ -106,8 +73,8 @@ test "keys that never pause don't hold up the saving" with scenarios {
   })
 }
 
-test "--help and a start without a terminal leave the save alone" with scenarios {
-  scenarios.run(main.main, autostart: false, settings: ["XDG_STATE_HOME=state"], () => {
+test "--help and a start without a terminal leave the save alone" {
+  on_new_machine(() => {
     if each(false, true) { write_file(save_path, "junk") }
     before = main_host().edit_disk(disk => (copy disk.files, disk.is_folder("state")))
     expect scenarios.run_command("--help", has_terminal: true).exit_code == 0
@@ -116,8 +83,8 @@ test "--help and a start without a terminal leave the save alone" with scenarios
   })
 }
 
-test "a failed write is shown, and tried again at the next change and on ending" with scenarios {
-  scenarios.run(main.main, autostart: false, settings: ["XDG_STATE_HOME=state"], () => {
+test "a failed write is shown, and tried again at the next change and on ending" {
+  on_new_machine(() => {
     game = Game.start()
     game.press("jl", " 2 moves")
     wait(1s)
@@ -138,8 +105,8 @@ test "a failed write is shown, and tried again at the next change and on ending"
   })
 }
 
-test "a bad save is reported at one start, even if nothing is played" with scenarios {
-  scenarios.run(main.main, autostart: false, settings: ["XDG_STATE_HOME=state"], () => {
+test "a bad save is reported at one start, even if nothing is played" {
+  on_new_machine(() => {
     write_file(save_path, "junk")
     game = Game.start()
     expect game.shows(apology) and not game.shows("not saved") and game.end_by("\x03") == 130
@@ -147,8 +114,8 @@ test "a bad save is reported at one start, even if nothing is played" with scena
   })
 }
 
-test "q saves and quits at once, and undo carries on at the next sitting" with scenarios {
-  scenarios.run(main.main, autostart: false, settings: ["XDG_STATE_HOME=state"], () => {
+test "q saves and quits at once, and undo carries on at the next sitting" {
+  on_new_machine(() => {
     first = Game.start()
     expect first.shows("r restart")
     first.press("jl", "z x turn")
@@ -165,8 +132,8 @@ test "q saves and quits at once, and undo carries on at the next sitting" with s
   })
 }
 
-test "a second game never writes over moves that the first has saved since" with scenarios {
-  scenarios.run(main.main, autostart: false, settings: ["XDG_STATE_HOME=state"], () => {
+test "a second game never writes over moves that the first has saved since" {
+  on_new_machine(() => {
     first = Game.start()
     first.press("jl", " 2 moves")
     wait(2s)
@@ -182,8 +149,8 @@ test "a second game never writes over moves that the first has saved since" with
   })
 }
 
-test "of games that start together, just one saves" with scenarios {
-  scenarios.run(main.main, autostart: false, settings: ["XDG_STATE_HOME=state"], () => {
+test "of games that start together, just one saves" {
+  on_new_machine(() => {
     games = [1, 2, 3].map(_ => Game { process: start_command("", has_terminal: true) })
     wait(1s)
     for index, game in games { game.process.type_text("lh".repeat(index + 1)) }
@@ -196,8 +163,8 @@ test "of games that start together, just one saves" with scenarios {
   })
 }
 
-test "a save that's junk or cut short is kept, and every gallery starts afresh" with scenarios {
-  scenarios.run(main.main, autostart: false, settings: ["XDG_STATE_HOME=state"], () => {
+test "a save that's junk or cut short is kept, and every gallery starts afresh" {
+  on_new_machine(() => {
     expect Game.start().end_by("jlq") == 0
     write_file(save_path, "junk")
     second = Game.start()
@@ -217,8 +184,8 @@ test "a save that's junk or cut short is kept, and every gallery starts afresh" 
   })
 }
 
-test "a gallery that doesn't fit starts afresh, and the others are as they were" with scenarios {
-  scenarios.run(main.main, autostart: false, settings: ["XDG_STATE_HOME=state"], () => {
+test "a gallery that doesn't fit starts afresh, and the others are as they were" {
+  on_new_machine(() => {
     expect Game.start().end_by(first_solution + "\rkklq") == 0
 
     // It's as if there had been land to the west of the start.
@@ -234,8 +201,8 @@ test "a gallery that doesn't fit starts afresh, and the others are as they were"
   })
 }
 
-test "a game that can't reach its save asks only if something has changed" with scenarios {
-  scenarios.run(main.main, autostart: false, settings: ["XDG_STATE_HOME=state"], () => {
+test "a game that can't reach its save asks only if something has changed" {
+  on_new_machine(() => {
     write_file("state", "a plain file")
     game = Game.start()
     expect game.shows("not saved")
@@ -244,8 +211,8 @@ test "a game that can't reach its save asks only if something has changed" with 
   })
 }
 
-test "on a full disk q asks, unless the game is as it was saved, and tries again" with scenarios {
-  scenarios.run(main.main, autostart: false, settings: ["XDG_STATE_HOME=state"], () => {
+test "on a full disk q asks, unless the game is as it was saved, and tries again" {
+  on_new_machine(() => {
     game = Game.start()
     game.press("jl", " 2 moves")
     wait(2s)
@@ -263,8 +230,8 @@ test "on a full disk q asks, unless the game is as it was saved, and tries again
   })
 }
 
-test "q saves the latest move, even while a slow disk is writing an earlier one" with scenarios {
-  scenarios.run(main.main, autostart: false, settings: ["XDG_STATE_HOME=state"], () => {
+test "q saves the latest move, even while a slow disk is writing an earlier one" {
+  on_new_machine(() => {
     game = Game.start()
     set_disk_fault(:slow(300ms))
     game.process.type_text("j")
@@ -274,8 +241,8 @@ test "q saves the latest move, even while a slow disk is writing an earlier one"
   })
 }
 
-test "whatever fails, the save is whole, and q loses nothing without asking" with scenarios {
-  scenarios.run(main.main, autostart: false, settings: ["XDG_STATE_HOME=state"], () => {
+test "whatever fails, the save is whole, and q loses nothing without asking" {
+  on_new_machine(() => {
     expect Game.start().end_by("jlq") == 0
     game = Game.start()
     status = simulate(() => {
@@ -291,8 +258,8 @@ test "whatever fails, the save is whole, and q loses nothing without asking" wit
   })
 }
 
-test "Ctrl-Z saves first, since nothing is saved while the game is suspended" with scenarios {
-  scenarios.run(main.main, autostart: false, settings: ["XDG_STATE_HOME=state"], () => {
+test "Ctrl-Z saves first, since nothing is saved while the game is suspended" {
+  on_new_machine(() => {
     game = Game.start()
     game.press("j", " 1 move")
     wait(50ms)
@@ -303,20 +270,8 @@ test "Ctrl-Z saves first, since nothing is saved while the game is suspended" wi
   })
 }
 
-// Returns a game that has saved two moves, and a second one that's waiting for its folder.
-fn two_games() -> (Game, Game) {
-  first = Game.start()
-  first.press("jl", " 2 moves")
-  wait(2s)
-  second = Game.start()
-  expect second.shows(" 2 moves") and second.shows("not saved")
-  (first, second)
-}
-
-fn Game.takes_over(self) -> Bool { becomes_true(2s, () => not @shows("not saved")) }
-
-test "a second game takes over unasked, and saves what was played in it" with scenarios {
-  scenarios.run(main.main, autostart: false, settings: ["XDG_STATE_HOME=state"], () => {
+test "a second game takes over unasked, and saves what was played in it" {
+  on_new_machine(() => {
     (first, second) = two_games()
     second.press("xx", " 4 moves")
     expect first.end_by("q") == 0 and second.takes_over()
@@ -331,8 +286,8 @@ test "a second game takes over unasked, and saves what was played in it" with sc
   })
 }
 
-test "a second game takes over in the list, whichever signal ends the first" with scenarios {
-  scenarios.run(main.main, autostart: false, settings: ["XDG_STATE_HOME=state"], () => {
+test "a second game takes over in the list, whichever signal ends the first" {
+  on_new_machine(() => {
     (first, second) = two_games()
     second.press("xxklllllllllk\rkklg", "3 moves so far")
     first.process.signal(each(:kill, :term))
@@ -344,8 +299,8 @@ test "a second game takes over in the list, whichever signal ends the first" wit
   })
 }
 
-test "a second game that's ending takes over at once" with scenarios {
-  scenarios.run(main.main, autostart: false, settings: ["XDG_STATE_HOME=state"], () => {
+test "a second game that's ending takes over at once" {
+  on_new_machine(() => {
     (first, second) = two_games()
     second.press("x", " 3 moves")
     expect first.end_by("q") == 0 and second.shows("not saved")
@@ -362,8 +317,8 @@ test "a second game that's ending takes over at once" with scenarios {
   })
 }
 
-test "the question stays when a second game takes over" with scenarios {
-  scenarios.run(main.main, autostart: false, settings: ["XDG_STATE_HOME=state"], () => {
+test "the question stays when a second game takes over" {
+  on_new_machine(() => {
     (first, second) = two_games()
     second.press("xq", question)
     expect first.end_by("q") == 0
@@ -373,8 +328,8 @@ test "the question stays when a second game takes over" with scenarios {
   })
 }
 
-test "a held disc stays held, and the game that took over keeps the folder" with scenarios {
-  scenarios.run(main.main, autostart: false, settings: ["XDG_STATE_HOME=state"], () => {
+test "a held disc stays held, and the game that took over keeps the folder" {
+  on_new_machine(() => {
     (first, second) = two_games()
     second.press("x ", "You hold")
     expect first.end_by("\x03") == 130
@@ -391,8 +346,8 @@ test "a held disc stays held, and the game that took over keeps the folder" with
   })
 }
 
-test "a replay carries on when a second game takes over" with scenarios {
-  scenarios.run(main.main, autostart: false, settings: ["XDG_STATE_HOME=state"], () => {
+test "a replay carries on when a second game takes over" {
+  on_new_machine(() => {
     (first, second) = two_games()
     second.press("xs", "move 0 of 15")
     first.process.signal(:kill)
@@ -402,9 +357,8 @@ test "a replay carries on when a second game takes over" with scenarios {
   })
 }
 
-test "of several waiting games just one takes over, and the other has the next turn"
-    with scenarios {
-  scenarios.run(main.main, autostart: false, settings: ["XDG_STATE_HOME=state"], () => {
+test "of several waiting games just one takes over, and the other has the next turn" {
+  on_new_machine(() => {
     (first, second) = two_games()
     third = Game.start()
     expect first.end_by("q") == 0
@@ -417,8 +371,8 @@ test "of several waiting games just one takes over, and the other has the next t
   })
 }
 
-test "a game that couldn't reach its save never writes, even once it could" with scenarios {
-  scenarios.run(main.main, autostart: false, settings: ["XDG_STATE_HOME=state"], () => {
+test "a game that couldn't reach its save never writes, even once it could" {
+  on_new_machine(() => {
     write_file("state", "a plain file")
     game = Game.start()
     main_host().edit_disk(disk => { _ = disk.files.swap_remove("state") })
@@ -430,8 +384,8 @@ test "a game that couldn't reach its save never writes, even once it could" with
   })
 }
 
-test "a game that would lose the first's crossing waits on, and holds up no other" with scenarios {
-  scenarios.run(main.main, autostart: false, settings: ["XDG_STATE_HOME=state"], () => {
+test "a game that would lose the first's crossing waits on, and holds up no other" {
+  on_new_machine(() => {
     (first, second) = two_games()
     expect first.end_by("xxklllllllllkq") == 0
     wait(3s)
@@ -444,8 +398,8 @@ test "a game that would lose the first's crossing waits on, and holds up no othe
   })
 }
 
-test "a game that has taken over says that it isn't saved until it is" with scenarios {
-  scenarios.run(main.main, autostart: false, settings: ["XDG_STATE_HOME=state"], () => {
+test "a game that has taken over says that it isn't saved until it is" {
+  on_new_machine(() => {
     (first, second) = two_games()
     second.press("x", " 3 moves")
     set_disk_fault(:full)
@@ -457,8 +411,8 @@ test "a game that has taken over says that it isn't saved until it is" with scen
   })
 }
 
-test "a save that has gone bad is kept and reported when a second game takes over" with scenarios {
-  scenarios.run(main.main, autostart: false, settings: ["XDG_STATE_HOME=state"], () => {
+test "a save that has gone bad is kept and reported when a second game takes over" {
+  on_new_machine(() => {
     (first, second) = two_games()
     write_file(save_path, "junk")
     first.process.signal(:kill)
@@ -469,8 +423,8 @@ test "a save that has gone bad is kept and reported when a second game takes ove
   })
 }
 
-test "what the first game has saved in another gallery is taken in" with scenarios {
-  scenarios.run(main.main, autostart: false, settings: ["XDG_STATE_HOME=state"], () => {
+test "what the first game has saved in another gallery is taken in" {
+  on_new_machine(() => {
     (first, second) = two_games()
     second.press("gj\rkklg", "3 moves so far")
     expect first.end_by("xxklllllllllkq") == 0
@@ -490,8 +444,8 @@ test "what the first game has saved in another gallery is taken in" with scenari
   })
 }
 
-test "a game that's behind in a gallery takes over once it has undone and left it" with scenarios {
-  scenarios.run(main.main, autostart: false, settings: ["XDG_STATE_HOME=state"], () => {
+test "a game that's behind in a gallery takes over once it has undone and left it" {
+  on_new_machine(() => {
     (first, second) = two_games()
     second.press("h", " 3 moves")
     expect first.end_by("xxq") == 0 and not second.takes_over()
@@ -503,8 +457,8 @@ test "a game that's behind in a gallery takes over once it has undone and left i
   })
 }
 
-test "whatever fails while two games take over, nothing that was saved is lost" with scenarios {
-  scenarios.run(main.main, autostart: false, settings: ["XDG_STATE_HOME=state"], () => {
+test "whatever fails while two games take over, nothing that was saved is lost" {
+  on_new_machine(() => {
     (first, second) = two_games()
     third = Game.start()
     second.press("gj\rkkl", " 3 moves")
@@ -524,8 +478,8 @@ test "whatever fails while two games take over, nothing that was saved is lost" 
   })
 }
 
-test "a bad save that's found on another screen is reported on the return to play" with scenarios {
-  scenarios.run(main.main, autostart: false, settings: ["XDG_STATE_HOME=state"], () => {
+test "a bad save that's found on another screen is reported on the return to play" {
+  on_new_machine(() => {
     (first, second) = two_games()
     (keys, heading, keys_there) =
       each(("xg", "3 moves so far", "j"), ("x?", "esc back", ""), ("xs", "move 0 of 15", ""))
@@ -540,9 +494,8 @@ test "a bad save that's found on another screen is reported on the return to pla
   })
 }
 
-test "a bad save is reported before the next key, even if the write after it is slow"
-    with scenarios {
-  scenarios.run(main.main, autostart: false, settings: ["XDG_STATE_HOME=state"], () => {
+test "a bad save is reported before the next key, even if the write after it is slow" {
+  on_new_machine(() => {
     (first, second) = two_games()
     write_file(save_path, "junk")
     set_disk_fault(:slow(1s))
@@ -553,20 +506,8 @@ test "a bad save is reported before the next key, even if the write after it is 
   })
 }
 
-fn remove_folder() {
-  main_host().run_function(() => io.remove_tree(folder_path) catch e { panic("{e}") })
-}
-
-// Returns a game that has crossed the first gallery, and saved that.
-fn after_crossing() -> Game {
-  game = Game.start()
-  game.press(first_solution, "Crossed in 15 moves.")
-  wait(2s)
-  game
-}
-
-test "a waiting game doesn't undo my starting over" with scenarios {
-  scenarios.run(main.main, autostart: false, settings: ["XDG_STATE_HOME=state"], () => {
+test "a waiting game doesn't undo my starting over" {
+  on_new_machine(() => {
     first = after_crossing()
     second = Game.start()
     remove_folder()
@@ -579,8 +520,8 @@ test "a waiting game doesn't undo my starting over" with scenarios {
   })
 }
 
-test "a save that has gone is written again on ending, and a changed one is kept" with scenarios {
-  scenarios.run(main.main, autostart: false, settings: ["XDG_STATE_HOME=state"], () => {
+test "a save that has gone is written again on ending, and a changed one is kept" {
+  on_new_machine(() => {
     first = after_crossing()
     is_junk = each(false, true)
     if is_junk { write_file(save_path, "junk") } else { remove_file(save_path) }
@@ -600,8 +541,8 @@ test "a save that has gone is written again on ending, and a changed one is kept
   })
 }
 
-test "q asks if the folder has gone, unless there's nothing to lose" with scenarios {
-  scenarios.run(main.main, autostart: false, settings: ["XDG_STATE_HOME=state"], () => {
+test "q asks if the folder has gone, unless there's nothing to lose" {
+  on_new_machine(() => {
     (keys, should_ask) = each((first_solution, true), ("", false), ("gj\r", false))
     game = Game.start()
     game.process.type_text(keys)
@@ -640,9 +581,8 @@ fn Mishap.happen(self) -> List<u8>? {
   written
 }
 
-test "whatever has become of the save, q leaves all of my progress on the disk or asks"
-    with scenarios {
-  scenarios.run(main.main, autostart: false, settings: ["XDG_STATE_HOME=state"], () => {
+test "whatever has become of the save, q leaves all of my progress on the disk or asks" {
+  on_new_machine(() => {
     expect Game.start().end_by("jlq") == 0
     game = Game.start()
     (mishap, is_full) = (each(Mishap.all), each(false, true))
@@ -669,8 +609,8 @@ test "whatever has become of the save, q leaves all of my progress on the disk o
   })
 }
 
-test "a game that may not write asks too, if the save that it loaded has gone" with scenarios {
-  scenarios.run(main.main, autostart: false, settings: ["XDG_STATE_HOME=state"], () => {
+test "a game that may not write asks too, if the save that it loaded has gone" {
+  on_new_machine(() => {
     first = after_crossing()
     if each(false, true) {
       // A save that doesn't all fit can't be kept on a full disk.
@@ -712,8 +652,8 @@ fn Game.cross_unsaved(self, earlier_moves: Int) {
   }, earlier_moves)
 }
 
-test "on a slow disk the game says that it isn't saved, until it is" with scenarios {
-  scenarios.run(main.main, autostart: false, settings: ["XDG_STATE_HOME=state"], () => {
+test "on a slow disk the game says that it isn't saved, until it is" {
+  on_new_machine(() => {
     game = Game.start()
     set_disk_fault(:slow(3s))
     game.cross_unsaved(earlier_moves: 0)
@@ -725,9 +665,8 @@ test "on a slow disk the game says that it isn't saved, until it is" with scenar
   })
 }
 
-test "on a disk that has hung, moves show at once, and the warning goes when it answers"
-    with scenarios {
-  scenarios.run(main.main, autostart: false, settings: ["XDG_STATE_HOME=state"], () => {
+test "on a disk that has hung, moves show at once, and the warning goes when it answers" {
+  on_new_machine(() => {
     game = Game.start()
     game.press("lh", " 2 moves")
     wait(2s)
@@ -739,8 +678,8 @@ test "on a disk that has hung, moves show at once, and the warning goes when it 
   })
 }
 
-test "a healthy disk never brings the warning" with scenarios {
-  scenarios.run(main.main, autostart: false, settings: ["XDG_STATE_HOME=state"], () => {
+test "a healthy disk never brings the warning" {
+  on_new_machine(() => {
     game = Game.start()
     game.cross_steadily(() => { expect not game.shows("not saved") })
     expect scenarios.consistently(3s, () => not game.shows("not saved"))
@@ -748,8 +687,8 @@ test "a healthy disk never brings the warning" with scenarios {
   })
 }
 
-test "on a slow disk a signal waits for the last save" with scenarios {
-  scenarios.run(main.main, autostart: false, settings: ["XDG_STATE_HOME=state"], () => {
+test "on a slow disk a signal waits for the last save" {
+  on_new_machine(() => {
     game = Game.start()
     set_disk_fault(:slow(3s))
     game.cross_steadily(() => {})
@@ -760,9 +699,8 @@ test "on a slow disk a signal waits for the last save" with scenarios {
   })
 }
 
-test "a signal gives up on the last save after 20 seconds, and the one before is whole"
-    with scenarios {
-  scenarios.run(main.main, autostart: false, settings: ["XDG_STATE_HOME=state"], () => {
+test "a signal gives up on the last save after 20 seconds, and the one before is whole" {
+  on_new_machine(() => {
     game = after_crossing()
     set_disk_fault(:slow(60s))
     game.press("u", " 14 moves")
@@ -772,9 +710,8 @@ test "a signal gives up on the last save after 20 seconds, and the one before is
   })
 }
 
-test "if a slow save fails, the top line comes back, and keys that were typed after q count"
-    with scenarios {
-  scenarios.run(main.main, autostart: false, settings: ["XDG_STATE_HOME=state"], () => {
+test "if a slow save fails, the top line comes back, and keys that were typed after q count" {
+  on_new_machine(() => {
     game = Game.start()
     set_disk_fault(:slow(3s))
     game.press("j", " 1 move")
@@ -832,28 +769,21 @@ fn check_warning(fault: scenarios.DiskFault, pauses: [u8], parting: Parting) {
   expect game.process.exit_code() is not none or not game.shows("not saved")
 }
 
-test "however slow the disk and however I stop, a move is saved in a second or the game says not"
-    with scenarios {
+test "however slow the disk and however I stop, a move is saved in a second or the game says not" {
   set_time_limit(120s)
-  scenarios.run(main.main, autostart: false, settings: ["XDG_STATE_HOME=state"], () => {
+  on_new_machine(() => {
     fault: scenarios.DiskFault = each(:slow(450ms), :slow(3s), :stalled(folder_path))
     check_warning(fault, [0, 30], each(Parting.all))
   })
 }
 
-test "so it is at any pace" (flush: u8, pauses: Pauses, parting: Parting) with scenarios {
+test "so it is at any pace" (flush: u8, pauses: Pauses, parting: Parting) {
   set_time_limit(120s)
-  scenarios.run(main.main, autostart: false, settings: ["XDG_STATE_HOME=state"], () => {
-    check_warning(:slow(10ms * Int(flush)), pauses, parting)
-  })
+  on_new_machine(() => { check_warning(:slow(10ms * Int(flush)), pauses, parting) })
 }
 
-const clash = "not saved: gallery 1 clashes"
-
-fn Game.comes_to_show(self, text: Str) -> Bool { becomes_true(2s, () => @shows(text)) }
-
-test "a clash is explained, and undoing ends it even after a crossing" with scenarios {
-  scenarios.run(main.main, autostart: false, settings: ["XDG_STATE_HOME=state"], () => {
+test "a clash is explained, and undoing ends it even after a crossing" {
+  on_new_machine(() => {
     (first, second) = two_games()
     second.press("xxklllllllllk\rkkl", " 3 moves")
     wait(1s)
@@ -874,8 +804,8 @@ test "a clash is explained, and undoing ends it even after a crossing" with scen
   })
 }
 
-test "undoing more than my own moves ends a clash" with scenarios {
-  scenarios.run(main.main, autostart: false, settings: ["XDG_STATE_HOME=state"], () => {
+test "undoing more than my own moves ends a clash" {
+  on_new_machine(() => {
     (first, second) = two_games()
     expect first.end_by("kq") == 0
     second.press("xuuugj\r", "Four Corners")
@@ -884,8 +814,8 @@ test "undoing more than my own moves ends a clash" with scenarios {
   })
 }
 
-test "a restart doesn't end a clash" with scenarios {
-  scenarios.run(main.main, autostart: false, settings: ["XDG_STATE_HOME=state"], () => {
+test "a restart doesn't end a clash" {
+  on_new_machine(() => {
     (first, second) = two_games()
     expect first.end_by("kq") == 0
     written = read_file_bytes(save_path)
@@ -896,8 +826,8 @@ test "a restart doesn't end a clash" with scenarios {
   })
 }
 
-test "a best that was combined with the other game's moves isn't taken for saved" with scenarios {
-  scenarios.run(main.main, autostart: false, settings: ["XDG_STATE_HOME=state"], () => {
+test "a best that was combined with the other game's moves isn't taken for saved" {
+  on_new_machine(() => {
     (first, second) = two_games()
     expect first.end_by("kq") == 0
     set_disk_fault(:full)
@@ -921,9 +851,9 @@ fn step_in(index: GalleryIndex) -> Text {
   "g" + "k".repeat(11) + "j".repeat(index) + "\r" + controls.key_for(:step(open_sides[0]))
 }
 
-test "the warning names the lowest gallery that clashes, on every screen" with scenarios {
+test "the warning names the lowest gallery that clashes, on every screen" {
   set_time_limit(120s)
-  scenarios.run(main.main, autostart: false, settings: ["XDG_STATE_HOME=state"], () => {
+  on_new_machine(() => {
     (first, second) = (Game.start(), Game.start())
     index = each(0, 5, 10)
     second.process.type_text(step_in(11) + step_in(index))
@@ -941,9 +871,8 @@ test "the warning names the lowest gallery that clashes, on every screen" with s
   })
 }
 
-test "one clash ends at once while another remains, and is named only while it's the reason"
-    with scenarios {
-  scenarios.run(main.main, autostart: false, settings: ["XDG_STATE_HOME=state"], () => {
+test "one clash ends at once while another remains, and is named only while it's the reason" {
+  on_new_machine(() => {
     (first, second) = two_games()
     second.press("xgj\rk", " 1 move")
     expect first.end_by("hlhgj\rjq") == 0 and second.comes_to_show(clash)
@@ -962,8 +891,8 @@ test "one clash ends at once while another remains, and is named only while it's
   })
 }
 
-test "q in a waiting game leaves the top line alone while it tries the lock" with scenarios {
-  scenarios.run(main.main, autostart: false, settings: ["XDG_STATE_HOME=state"], () => {
+test "q in a waiting game leaves the top line alone while it tries the lock" {
+  on_new_machine(() => {
     (_, second) = two_games()
     second.press("x", " 3 moves")
     wait(each(850ms, 2s))
@@ -972,8 +901,8 @@ test "q in a waiting game leaves the top line alone while it tries the lock" wit
   })
 }
 
-test "on a slow disk, the warning goes with the write that takes over" with scenarios {
-  scenarios.run(main.main, autostart: false, settings: ["XDG_STATE_HOME=state"], () => {
+test "on a slow disk, the warning goes with the write that takes over" {
+  on_new_machine(() => {
     (first, second) = two_games()
     second.press("gj\rk", " 1 move")
     first.press("k", " 3 moves")
@@ -987,8 +916,8 @@ test "on a slow disk, the warning goes with the write that takes over" with scen
   })
 }
 
-test "a write that fails while the game is ending is tried again" with scenarios {
-  scenarios.run(main.main, autostart: false, settings: ["XDG_STATE_HOME=state"], () => {
+test "a write that fails while the game is ending is tried again" {
+  on_new_machine(() => {
     game = after_crossing()
     set_disk_fault(:slow(1s))
     game.press("u", " 14 moves")
@@ -1027,13 +956,11 @@ fn sluggish_main(move_time: Duration) -> u8 {
 
 test "however long the screen spends on keys, a healthy disk keeps up and brings no warning" (
   hundredths: u8,
-) with scenarios {
+) {
   set_time_limit(120s)
   move_time = 10ms + 10ms * Int(hundredths)
-  scenarios.run(
+  on_machine_with(
     () => sluggish_main(move_time),
-    autostart: false,
-    settings: ["XDG_STATE_HOME=state"],
     () => {
       game = Game.start()
       expect game.end_by("lh") is none
@@ -1054,11 +981,9 @@ test "however long the screen spends on keys, a healthy disk keeps up and brings
   )
 }
 
-test "a game that takes over in the middle of a key loses neither game's moves" with scenarios {
-  scenarios.run(
+test "a game that takes over in the middle of a key loses neither game's moves" {
+  on_machine_with(
     () => sluggish_main(1s),
-    autostart: false,
-    settings: ["XDG_STATE_HOME=state"],
     () => {
       (first, second) = (Game.start(), Game.start())
       first.process.type_text("jl")
@@ -1082,11 +1007,9 @@ test "a game that takes over in the middle of a key loses neither game's moves" 
   )
 }
 
-test "a flood of keys doesn't hide a slow disk" with scenarios {
-  scenarios.run(
+test "a flood of keys doesn't hide a slow disk" {
+  on_machine_with(
     () => sluggish_main(10ms),
-    autostart: false,
-    settings: ["XDG_STATE_HOME=state"],
     () => {
       game = Game.start()
       set_disk_fault(:slow(3s))
@@ -1105,12 +1028,10 @@ type Trouble = slow(hundredths: u8) | hung | full
 test "however many keys come at once, a move is saved in a second or the game says not" (
   millis: MoveMillis,
   trouble: Trouble,
-) with scenarios {
+) {
   set_time_limit(120s)
-  scenarios.run(
+  on_machine_with(
     () => sluggish_main(1ms * millis),
-    autostart: false,
-    settings: ["XDG_STATE_HOME=state"],
     () => {
       game = Game.start()
       expect game.end_by("lh") is none
