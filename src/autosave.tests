@@ -12,8 +12,8 @@ import ./controls
 import ./floors
 import ./grid { Side, Spot }
 import ./sittings/game {
-  Game, after_crossing, clash, on_new_machine, remove_folder, saved_game, two_games,
-  on_machine_with,
+  Game, Parting, after_crossing, clash, endings, on_new_machine, remove_folder, saved_game,
+  two_games, on_machine_with,
 }
 import ./view
 import /test/fixtures { apology, first_solution, folder_path, question, save_path }
@@ -304,15 +304,7 @@ test "a second game that's ending takes over at once" {
     (first, second) = two_games()
     second.press("x", " 3 moves")
     expect first.end_by("q") == 0 and second.shows("not saved")
-    match each(0..3) {
-      0 => expect second.end_by("q") == 0
-      1 => expect second.end_by("\x03") == 130
-      else => {
-        second.process.signal(each(:hup, :int, :term))
-        expect second.process.wait_for_exit(500ms) is not none
-      }
-    }
-
+    second.expect_end(each(endings))
     expect Game.start().shows(" 3 moves")
   })
 }
@@ -428,14 +420,13 @@ test "what the first game has saved in another gallery is taken in" {
     (first, second) = two_games()
     second.press("gj\rkklg", "3 moves so far")
     expect first.end_by("xxklllllllllkq") == 0
-    match each(0..3) {
-      0 => expect second.end_by("q") == 0
-      1 => expect second.end_by("\x03") == 130
-      else => {
-        expect second.takes_over() and second.shows("crossed in 15 moves")
-        second.press("k\ru", " 14 moves")
-        expect second.end_by("kgj\rq") == 0
-      }
+    parting = each(Parting.quits, :interrupts, :walks_away)
+    if parting is :walks_away {
+      expect second.takes_over() and second.shows("crossed in 15 moves")
+      second.press("k\ru", " 14 moves")
+      expect second.end_by("kgj\rq") == 0
+    } else {
+      second.expect_end(parting)
     }
 
     game = Game.start()
@@ -525,14 +516,7 @@ test "a save that has gone is written again on ending, and a changed one is kept
     first = after_crossing()
     is_junk = each(false, true)
     if is_junk { write_file(save_path, "junk") } else { remove_file(save_path) }
-    match each(0..3) {
-      0 => expect first.end_by("q") == 0
-      1 => expect first.end_by("\x03") == 130
-      else => {
-        first.process.signal(each(:hup, :int, :term))
-        expect first.process.wait_for_exit(500ms) is not none
-      }
-    }
+    first.expect_end(each(endings))
 
     game = Game.start()
     expect game.shows("Crossed in 15 moves.")
@@ -725,9 +709,6 @@ test "if a slow save fails, the top line comes back, and keys that were typed af
   })
 }
 
-// How the player stops. The game waits for the disk after each of these but the first.
-type Parting = walks_away | quits | interrupts | suspends | terminates
-
 type Pauses = List<u8> where 1 <= it.size <= 4
 
 // Makes a move after each pause, which is in hundredths of a second, and then stops. All the while,
@@ -777,7 +758,11 @@ test "however slow the disk and however I stop, a move is saved in a second or t
   })
 }
 
-test "so it is at any pace" (flush: u8, pauses: Pauses, parting: Parting) {
+test "at any pace of keys and flushes, a move is saved in a second or the game says not" (
+  flush: u8,
+  pauses: Pauses,
+  parting: Parting,
+) {
   set_time_limit(120s)
   on_new_machine(() => { check_warning(:slow(10ms * Int(flush)), pauses, parting) })
 }

@@ -212,7 +212,7 @@ test "however folders and games come and go, a game can write just in the folder
   check_writers(happenings)
 }
 
-test "so it is after any three things have happened to a game and one that's waiting" {
+test "after any three happenings, each of two games can write just in the folder that it found" {
   choices = [Happening.start, :end(0), :save(1), :delete_folder, :move_folder, :make_folder]
   check_writers([each(choices), each(choices), each(choices)])
 }

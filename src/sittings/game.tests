@@ -56,6 +56,24 @@ pub fn Game.end_by(self, keys: Str) -> Int? {
   @process.wait_for_exit(500ms)
 }
 
+// How the player stops. The game waits for the disk after each of these but the first.
+pub type Parting = walks_away | quits | interrupts | suspends | terminates
+
+pub const endings: List<Parting> = [:quits, :interrupts, :terminates]
+
+// The game has to end at once. The test is run for each signal that terminates it.
+pub fn Game.expect_end(self, parting: Parting) {
+  match parting {
+    :quits => expect @end_by("q") == 0
+    :interrupts => expect @end_by("\x03") == 130
+    :terminates => {
+      @process.signal(each(:hup, :int, :term))
+      expect @process.wait_for_exit(500ms) is not none
+    }
+    :walks_away | :suspends => panic("a game goes on if its player {parting}")
+  }
+}
+
 // Returns a game that has crossed the first gallery, and saved that.
 pub fn after_crossing() -> Game {
   game = Game.start()
