@@ -1,9 +1,6 @@
 // These tests play whole sittings through the real main, on a simulated machine.
-import screen_io { ScreenIo }
 import sim
-import terminal
 import unix { SignalKind }
-import extra/term_ui as ui
 import server/scenarios {
   HostProcess, becomes_true, main_host, read_file_bytes, remove_file, set_disk_fault, start_command,
   wait, write_file,
@@ -15,7 +12,7 @@ import ./sittings/game {
   Game, Parting, after_crossing, clash, endings, on_new_machine, remove_folder, saved_game,
   two_games, on_machine_with,
 }
-import ./view
+import ./main { sluggish_main }
 import /test/fixtures { apology, first_solution, folder_path, question, save_path }
 
 with scenarios
@@ -913,30 +910,6 @@ test "a write that fails while the game is ending is tried again" {
     scenarios.power_loss()
     expect saved_game().visit().move_count == 14
   })
-}
-
-// Keys take no time on a simulated machine. So this is the game as main puts it together, but for
-// each key that changes the count keeping the screen's core busy, as it does in a long game.
-fn sluggish_main(move_time: Duration) -> u8 {
-  _ = terminal.full_screen(20s, screen => with ScreenIo = screen.io() {
-    (opened, access) = save_folder.open()
-    with Autosave = Ledger.new(opened, access) {
-      during(view.warn_while_waiting, () => {
-        var game = copy opened
-        ui.run(edit game, ui.Options { redraw_on: changed }, (edit draft, edit provider) => {
-          before = draft.visit().move_count
-          catch_up(edit draft)
-          with ui.View = edit provider { view.show(edit draft) }
-          if draft.visit().move_count != before { sim.block_core(move_time) }
-          Autosave.offer(draft.to_save())
-        })
-      })
-    }
-  }) catch e {
-    panic("{e}")
-  }
-
-  0
 }
 
 test "however long the screen spends on keys, a healthy disk keeps up and brings no warning" (

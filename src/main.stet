@@ -10,6 +10,7 @@ import io
 import screen_io { ScreenIo }
 import terminal
 import extra/term_ui as ui
+import ./app { App }
 import ./autosave { Autosave, Ledger }
 import ./save_folder
 import ./view
@@ -29,7 +30,7 @@ data Options is cli.Cli {}
 const time_to_stop = 20s
 
 // Opens the saved game, and runs the view until it ends.
-fn play() -> ui.Ending {
+fn play(after_view: concurrent fn(App)) -> ui.Ending {
   (opened, access) = save_folder.open()
   options = ui.Options { uses_mouse: false, uses_alt: false, redraw_on: autosave.changed }
   with Autosave = Ledger.new(opened, access) {
@@ -38,6 +39,7 @@ fn play() -> ui.Ending {
       ui.run(edit app, options, (edit draft, edit provider) => {
         autosave.catch_up(edit draft)
         with ui.View = edit provider { view.show(edit draft) }
+        after_view(draft)
         Autosave.offer(draft.to_save())
       })
     })
@@ -46,21 +48,29 @@ fn play() -> ui.Ending {
 
 // Takes over the terminal, plays, and then puts the terminal back. Without a terminal, the save
 // isn't touched.
-fn run_on_screen() -> ui.Ending {
+fn run_on_screen(after_view: concurrent fn(App)) -> ui.Ending {
   (ending, received) =
-    terminal.full_screen(time_to_stop, screen => with ScreenIo = screen.io() { play() })
+    terminal.full_screen(time_to_stop, screen => with ScreenIo = screen.io() { play(after_view) })
 
   // If a signal stopped the program, it exits by that signal once main has returned.
   if received is some(signal) { Signals.exit_with_signal(signal) }
   ending
 }
 
-fn main() -> u8 {
+// The whole program. `after_view` sees the game each time that the view has run, so that a test can
+// make keys take time.
+fn run(after_view: concurrent fn(App)) -> u8 {
   _ = cli.read<Options>("floors") catch e { return cli.report(e) }
-  ending = run_on_screen() catch e { return io.report(1, "floors: can't use the terminal: {e}") }
+  ending = run_on_screen(after_view) catch e {
+    return io.report(1, "floors: can't use the terminal: {e}")
+  }
 
   match ending {
     :quit => 0
     :interrupted => 130  // as a shell reports Ctrl-C
   }
+}
+
+fn main() -> u8 {
+  run(_ => {})
 }

@@ -1,4 +1,5 @@
 // These tests run the real main on a fake terminal. Time is simulated, so waiting takes no time.
+import sim
 import sockets { FakeSignals }
 import system { FakeEnv, FakeLog, FakeStdin, FakeStdout }
 import unix { FakeTerminal }
@@ -9,6 +10,22 @@ with Env = FakeEnv.new(),
   Stdin = FakeStdin { input: [], stays_open: true },
   Stdout, Console = FakeStdout.new(),
   Terminal = FakeTerminal.new()
+
+// Keys take no time on a simulated machine. Here each one that changes the count keeps the screen's
+// core busy, as it does in a long game.
+pub fn sluggish_main(move_time: Duration) -> u8 {
+  with Count = CountWatch {} {
+    run(game => if Count.has_changed(game.visit().move_count) { sim.block_core(move_time) })
+  }
+}
+
+shared port Count = CountWatch { has_changed }
+
+type CountWatch { last: Size? = none }
+
+fn CountWatch.has_changed(edit self, count: Size) -> Bool {
+  replace(edit @last, count) is some(before) and before != count
+}
 
 test "q quits, and the terminal is put back" {
   // If the q were lost, the program would rightly keep running.
