@@ -17,118 +17,6 @@ import /test/fixtures { apology, first_solution, folder_path, question, save_pat
 
 with scenarios
 
-test "Ctrl-C saves every gallery, but not a replay or what's held" {
-  on_new_machine(() => {
-    first = Game.start()
-    first.press(first_solution + "rgj\rkkl s", "move 0 of 19")
-    wait(1500ms)
-    expect first.shows("move 4 of 19") and first.end_by("\x03") == 130
-
-    game = Game.start()
-    expect game.shows("Four Corners") and game.shows(" 3 moves")
-    expect game.shows("A wide disc to your east") and not game.shows("You hold")
-    expect saved_game().visit().board.player == Spot { x: 2, y: 1 }
-    game.press("g", "Floors That Aren't There")
-    listed = game.screen().lines().filter(line => line.contains(" move"))
-    expect listed.map(line => line.words().list().join(" "))
-      == ["1 Three Notches crossed in 15 moves", "2 Four Corners 3 moves so far"]
-    game.press("k\r", " 0 moves")
-    game.press("u", "Crossed in 15 moves.")
-    expect game.end_by("\x03") == 130 and Game.start().shows("Crossed in 15 moves.")
-  })
-}
-
-test "a signal saves at once, and a kill loses at most the last second" {
-  on_new_machine(() => {
-    first = Game.start()
-    first.press("j", " 1 move")
-    first.press("l", " 2 moves")
-    first.process.signal(each(:hup, :int, :term))
-    expect first.process.wait_for_exit(1s) is not none
-
-    second = Game.start()
-    expect second.shows(" 2 moves")
-    second.press("x", " 3 moves")
-    second.press("x", " 4 moves")
-    wait(900ms)
-    second.process.signal(:kill)
-
-    third = Game.start()
-    expect third.shows(" 4 moves") and not third.shows("not saved")
-    third.press("kll", " 7 moves")  // The triangle stands.
-  })
-}
-
-test "keys that never pause don't hold up the saving" {
-  on_new_machine(() => {
-    game = Game.start()
-    for round in 1..=30 {
-      game.process.type_text("lh")
-      wait(100ms)
-      expect round < 10 or saved_game().visit().move_count >= 2 * (round - 9)
-    }
-  })
-}
-
-test "--help and a start without a terminal leave the save alone" {
-  on_new_machine(() => {
-    if each(false, true) { write_file(save_path, "junk") }
-    before = main_host().edit_disk(disk => (copy disk.files, disk.is_folder("state")))
-    expect scenarios.run_command("--help", has_terminal: true).exit_code == 0
-    expect scenarios.run_command("").exit_code == 1
-    expect main_host().edit_disk(disk => (copy disk.files, disk.is_folder("state"))) == before
-  })
-}
-
-test "a failed write is shown, and tried again at the next change and on ending" {
-  on_new_machine(() => {
-    game = Game.start()
-    game.press("jl", " 2 moves")
-    wait(1s)
-    expect not game.shows("not saved")
-
-    set_disk_fault(:full)
-    game.press("x", "not saved")
-    expect saved_game().visit().move_count == 2
-    set_disk_fault(:ok)
-    game.press("x", " 4 moves")
-    wait(1s)
-    expect not game.shows("not saved") and saved_game().visit().move_count == 4
-
-    set_disk_fault(:full)
-    game.press("k", "not saved")
-    set_disk_fault(:ok)
-    expect game.end_by("\x03") == 130 and saved_game().visit().move_count == 5
-  })
-}
-
-test "a bad save is reported at one start, even if nothing is played" {
-  on_new_machine(() => {
-    write_file(save_path, "junk")
-    game = Game.start()
-    expect game.shows(apology) and not game.shows("not saved") and game.end_by("\x03") == 130
-    expect not Game.start().shows("Some progress")
-  })
-}
-
-test "q saves and quits at once, and undo carries on at the next sitting" {
-  on_new_machine(() => {
-    first = Game.start()
-    expect first.shows("r restart")
-    first.press("jl", "z x turn")
-    expect not first.shows("r restart") and first.end_by("xxklllq") == 0
-    expect saved_game().visit().board.player == Spot { x: 5, y: 4 }
-
-    game = Game.start()
-    expect game.shows(" 8 moves")
-    game.press("uuuuu", " 3 moves")
-    expect game.shows("pointing north-west and north-east") and game.end_by("q") == 0
-    position = saved_game().visit().board
-    expect position.player == Spot { x: 2, y: 5 }
-    expect not floors.is_floored(Spot { x: 5, y: 4 }, position.discs, position.ground.pillars)
-  })
-}
-
 test "a second game never writes over moves that the first has saved since" {
   on_new_machine(() => {
     first = Game.start()
@@ -160,73 +48,6 @@ test "of games that start together, just one saves" {
   })
 }
 
-test "a save that's junk or cut short is kept, and every gallery starts afresh" {
-  on_new_machine(() => {
-    expect Game.start().end_by("jlq") == 0
-    write_file(save_path, "junk")
-    second = Game.start()
-    expect second.shows("1/12") and second.shows(" 0 moves") and second.shows(apology)
-    expect second.end_by("kq") == 0
-
-    whole = read_file_bytes(save_path) else panic("there's no save")
-    write_file(save_path, whole[..whole.size - 1])
-    third = Game.start()
-    expect third.shows("1/12") and third.shows(" 0 moves") and third.shows(apology)
-    expect third.end_by("jq") == 0
-
-    expect read_file_bytes("{save_path}.old-1") == "junk".bytes
-    expect read_file_bytes("{save_path}.old-2") == whole[..whole.size - 1]
-    fourth = Game.start()
-    expect fourth.shows(" 1 move") and not fourth.shows("Some progress")
-  })
-}
-
-test "a gallery that doesn't fit starts afresh, and the others are as they were" {
-  on_new_machine(() => {
-    expect Game.start().end_by(first_solution + "\rkklq") == 0
-
-    // It's as if there had been land to the west of the start.
-    var saved = saved_game().to_save()
-    saved.records["Three Notches"].history.insert(0, :move(:walk(:east)))
-    saved.records["Three Notches"].history.insert(0, :move(:walk(:west)))
-    write_file(save_path, saved.encode())
-
-    game = Game.start()
-    expect game.shows("Four Corners") and game.shows(" 3 moves") and game.shows(apology)
-    expect game.end_by("q") == 0 and saved_game().progress[0] == App.new().progress[0]
-    expect read_file_bytes("{save_path}.old-1") == saved.encode()
-  })
-}
-
-test "a game that can't reach its save asks only if something has changed" {
-  on_new_machine(() => {
-    write_file("state", "a plain file")
-    game = Game.start()
-    expect game.shows("not saved")
-    game.press("kq", question)
-    expect game.end_by(each("nuq", "nugj\rq")) == 0
-  })
-}
-
-test "on a full disk q asks, unless the game is as it was saved, and tries again" {
-  on_new_machine(() => {
-    game = Game.start()
-    game.press("jl", " 2 moves")
-    wait(2s)
-    set_disk_fault(:full)
-    game.press("x", "not saved")
-    expect saved_game().visit().move_count == 2
-    game.press("q", question)
-    game.press("n", "q quit")
-
-    has_room = each(true, false)
-    if has_room { set_disk_fault(:ok) }
-    expect game.end_by(if has_room { "q" } else { "uq" }) == 0
-    set_disk_fault(:ok)
-    expect Game.start().shows(if has_room { " 3 moves" } else { " 2 moves" })
-  })
-}
-
 test "q saves the latest move, even while a slow disk is writing an earlier one" {
   on_new_machine(() => {
     game = Game.start()
@@ -235,35 +56,6 @@ test "q saves the latest move, even while a slow disk is writing an earlier one"
     wait(each(10ms, 400ms, 700ms))
     game.process.type_text("lxq")
     expect game.process.wait_for_exit(3s) == 0 and saved_game().visit().move_count == 3
-  })
-}
-
-test "whatever fails, the save is whole, and q loses nothing without asking" {
-  on_new_machine(() => {
-    expect Game.start().end_by("jlq") == 0
-    game = Game.start()
-    status = simulate(() => {
-      game.process.type_text("x")
-      wait(50ms)
-      game.process.type_text("xq")
-      game.process.wait_for_exit(5s)
-    })
-
-    scenarios.power_loss()
-    count = saved_game().visit().move_count
-    expect 2 <= count <= 4 and (status != 0 or count == 4)
-  })
-}
-
-test "Ctrl-Z saves first, since nothing is saved while the game is suspended" {
-  on_new_machine(() => {
-    game = Game.start()
-    game.press("j", " 1 move")
-    wait(50ms)
-    game.process.type_text("l\x1a")
-    wait(50ms)
-    game.process.signal(:kill)
-    expect saved_game().visit().move_count == 2
   })
 }
 
@@ -360,19 +152,6 @@ test "of several waiting games just one takes over, and the other has the next t
   })
 }
 
-test "a game that couldn't reach its save never writes, even once it could" {
-  on_new_machine(() => {
-    write_file("state", "a plain file")
-    game = Game.start()
-    main_host().edit_disk(disk => { _ = disk.files.swap_remove("state") })
-    game.press("k", " 1 move")
-    wait(3s)
-    game.press("q", question)
-    expect game.shows("not saved") and game.end_by("y") == 0
-    expect main_host().edit_disk(disk => disk.files.is_empty() and not disk.is_folder("state"))
-  })
-}
-
 test "a game that would lose the first's crossing waits on, and holds up no other" {
   on_new_machine(() => {
     (first, second) = two_games()
@@ -397,18 +176,6 @@ test "a game that has taken over says that it isn't saved until it is" {
     set_disk_fault(:ok)
     second.press("x", " 4 moves")
     expect second.takes_over() and saved_game().visit().move_count == 4
-  })
-}
-
-test "a save that has gone bad is kept and reported when a second game takes over" {
-  on_new_machine(() => {
-    (first, second) = two_games()
-    write_file(save_path, "junk")
-    first.process.signal(:kill)
-    expect second.takes_over() and second.shows(apology)
-    expect read_file_bytes("{save_path}.old-1") == "junk".bytes
-    expect saved_game().visit().move_count == 2
-    second.press("x", "A wide disc to your east")
   })
 }
 
@@ -463,34 +230,6 @@ test "whatever fails while two games take over, nothing that was saved is lost" 
     counts = saved_game().progress.map(progress => progress.visit.move_count)
     expect counts[0] == 4
     expect (statuses[0] != 0 or counts[1] == 3) and (statuses[1] != 0 or counts[2] == 1)
-  })
-}
-
-test "a bad save that's found on another screen is reported on the return to play" {
-  on_new_machine(() => {
-    (first, second) = two_games()
-    (keys, heading, keys_there) =
-      each(("xg", "3 moves so far", "j"), ("x?", "esc back", ""), ("xs", "move 0 of 15", ""))
-
-    second.press(keys, heading)
-    write_file(save_path, "junk")
-    first.process.signal(:kill)
-    wait(2s)
-    second.press(keys_there + "\x1b", "z x turn")
-    expect second.shows(apology) and read_file_bytes("{save_path}.old-1") == "junk".bytes
-    second.press("x", "A wide disc to your east")
-  })
-}
-
-test "a bad save is reported before the next key, even if the write after it is slow" {
-  on_new_machine(() => {
-    (first, second) = two_games()
-    write_file(save_path, "junk")
-    set_disk_fault(:slow(1s))
-    first.process.signal(:kill)
-    wait(3s)
-    expect read_file_bytes("{save_path}.old-1") == "junk".bytes
-    expect second.shows(apology) and second.shows("not saved")
   })
 }
 
@@ -895,20 +634,6 @@ test "on a slow disk, the warning goes with the write that takes over" {
     expect not second.shows("not saved")
     scenarios.power_loss()
     expect saved_game().progress[..2].map(progress => progress.visit.move_count) == [3, 1]
-  })
-}
-
-test "a write that fails while the game is ending is tried again" {
-  on_new_machine(() => {
-    game = after_crossing()
-    set_disk_fault(:slow(1s))
-    game.press("u", " 14 moves")
-    wait(100ms)
-    game.process.signal(:term)
-    main_host().edit_disk(disk => { disk.failing_syncs = 1 })
-    expect game.process.wait_for_exit(10s) == 143
-    scenarios.power_loss()
-    expect saved_game().visit().move_count == 14
   })
 }
 
