@@ -312,6 +312,14 @@ test "the help gives the rules and every key, and takes no moves" {
   expect screen_after("?").contains("refused.") and screen_after("?kl?") == screen_after("")
 }
 
+test "Enter leaves the help, and the game is as it was, with its disc still held" {
+  var player = Player.new()
+  before = player.press("jl ")
+  expect player.press("?") != before and player.press("\r") == before
+  expect before.contains(" 2 moves")
+  expect before.contains("You hold a wide disc to your east, pointing west and north.")
+}
+
 test "the help says what dots and strokes mean, and all of it fits in the smallest window" {
   var player = Player.new(each((80, 24), (52, 17)))
   help = player.press("?").words().list().join(" ")

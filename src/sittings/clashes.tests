@@ -125,6 +125,18 @@ test "the warning names the lowest gallery that clashes, on every screen" {
   })
 }
 
+test "the reason for a clash needs 80 columns, and comes back with them" {
+  on_new_machine(() => {
+    (first, second) = two_games()
+    second.press("x", " 3 moves")
+    expect first.end_by("kq") == 0 and second.comes_to_show(clash)
+    second.process.resize(79, 24)
+    expect second.comes_to_show("not saved  3 moves") and not second.shows("clashes")
+    second.process.resize(80, 24)
+    expect second.comes_to_show(clash)
+  })
+}
+
 test "one clash ends at once while another remains, and is named only while it's the reason" {
   on_new_machine(() => {
     (first, second) = two_games()

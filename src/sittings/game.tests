@@ -27,11 +27,13 @@ pub fn Game.start() -> Game {
   game
 }
 
-pub fn Game.screen(self) -> Text {
+pub fn Game.frame(self) -> tui.Frame {
   var pane = tui.Pane.new(80, 24, 0)
   _ = pane.push(@process.terminal_output().bytes)
-  pane.frame(0).text()
+  pane.frame(0)
 }
+
+pub fn Game.screen(self) -> Text { @frame().text() }
 
 pub fn Game.shows(self, text: Str) -> Bool { @screen().contains(text) }
 

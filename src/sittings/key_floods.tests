@@ -1,10 +1,14 @@
 // Many keys at once, in a game so long that each of them takes time.
+import extra/tui
 import server/scenarios { set_disk_fault, wait }
 import ./game { Game, on_machine_with, saved_game }
 import /src/main { sluggish_main }
 import /test/fixtures { folder_path }
 
 with scenarios
+
+// The simulated terminal has 16 colors.
+const bright_red = tui.Color.numbered(9)
 
 // The warning can't come in the middle of a key, and it has a tenth of a second to spare.
 type MoveMillis = Int where 25 <= it <= 75
@@ -47,6 +51,28 @@ test "a flood of keys doesn't hide a slow disk" {
       game.process.type_text("hl".repeat(150))
       wait(950ms)
       expect game.screen().lines()[0].contains("not saved")
+    },
+  )
+}
+
+test "in a flood the warning is written in red from column 40, between the title and the count" {
+  // A key takes this long with 20,000 moves to undo.
+  on_machine_with(
+    () => sluggish_main(3ms),
+    () => {
+      game = Game.start()
+      game.press("lh", " 2 moves")
+      wait(1s)
+      set_disk_fault(:slow(3s))
+      game.process.type_text("lh".repeat(1000))
+      wait(1s)
+
+      // The count is still the one from before the flood, so its keys are still being played.
+      expect game.screen().lines()[0].trim_end()
+        == " 1/12  Three Notches".pad_end(40) + "not saved" + "2 moves".pad_start(30)
+      expect game.frame().runs()[0].any(run => {
+        run.text.trim() == "not saved" and run.style.color == bright_red
+      })
     },
   )
 }

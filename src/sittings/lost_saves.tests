@@ -1,6 +1,7 @@
 // A save or a folder that something else deletes, changes or replaces during play.
+import io
 import server/scenarios {
-  main_host, read_file_bytes, remove_file, set_disk_fault, wait, write_file,
+  becomes_true, main_host, read_file_bytes, remove_file, set_disk_fault, wait, write_file,
 }
 import ./game { Game, after_crossing, endings, on_new_machine, remove_folder, saved_game }
 import /src/save { Save }
@@ -35,6 +36,10 @@ fn Mishap.happen(self) -> List<u8>? {
   written
 }
 
+fn files_in_folder() -> List<Text> {
+  main_host().edit_disk(disk => disk.files.keys()).filter(path => path.starts_with(folder_path))
+}
+
 test "a save that has gone is written again on ending, and a changed one is kept" {
   on_new_machine(() => {
     first = after_crossing()
@@ -46,6 +51,18 @@ test "a save that has gone is written again on ending, and a changed one is kept
     expect game.shows("Crossed in 15 moves.")
     game.press("u", " 14 moves")
     expect scenarios.read_file("{save_path}.old-1") == if is_junk { "junk" } else { none }
+  })
+}
+
+test "Ctrl-Z keeps a changed save and writes it again, so a kill then loses nothing" {
+  on_new_machine(() => {
+    first = after_crossing()
+    write_file(save_path, "junk")
+    first.process.type_text("\x1a")
+    wait(1s)
+    first.process.signal(:kill)
+    expect Game.start().shows("Crossed in 15 moves.")
+    expect read_file_bytes("{save_path}.old-1") == "junk".bytes
   })
 }
 
@@ -112,6 +129,27 @@ test "a game that may not write asks too, if the save that it loaded has gone" {
     } else {
       game.press("q", question)
     }
+  })
+}
+
+test "a folder that's replaced while a changed save is being kept is left alone" {
+  on_new_machine(() => {
+    game = after_crossing()
+    write_file(save_path, "junk")
+    set_disk_fault(:slow(3s))
+    game.press("u", " 14 moves")
+    expect becomes_true(10s, () => read_file_bytes("{save_path}.old-1") is not none)
+    main_host().run_function(() => {
+      io.rename(folder_path, "state/moved", durable: false) catch e { panic("{e}") }
+    })
+
+    write_file(save_path, "other")
+    wait(15s)
+    expect files_in_folder() == [save_path] and read_file_bytes(save_path) == "other".bytes
+    expect game.shows("not saved")
+    game.press("q", question)
+    expect game.end_by("y") == 0
+    expect files_in_folder() == [save_path] and read_file_bytes(save_path) == "other".bytes
   })
 }
 

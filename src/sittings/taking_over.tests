@@ -10,6 +10,12 @@ import /test/fixtures { question }
 
 with scenarios
 
+// Pastes the text, and gives the game time to answer.
+fn Game.paste(self, text: Str) {
+  @process.type_text("\x1b[200~{text}\x1b[201~")
+  wait(1s)
+}
+
 test "of games that start together, just one saves" {
   on_new_machine(() => {
     games = [1, 2, 3].map(_ => Game { process: start_command("", has_terminal: true) })
@@ -38,6 +44,24 @@ test "a second game never writes over moves that the first has saved since" {
     third = Game.start()
     expect third.shows(" 3 moves") and saved_game().visit().board.player == Spot { x: 1, y: 5 }
     third.press("l", "pointing west and north.")
+  })
+}
+
+test "a paste neither plays in a waiting game nor answers its question" {
+  on_new_machine(() => {
+    (_, second) = two_games()
+    before = second.screen()
+    second.paste("xq")
+    expect second.screen() == before
+
+    second.press("xq", question)
+    for answer in ["y", "n"] {
+      second.paste(answer)
+      expect second.shows(question) and second.process.exit_code() is none
+    }
+
+    second.press("n", "q quit")
+    expect not second.shows(question) and second.shows(" 3 moves")
   })
 }
 
