@@ -15,7 +15,12 @@ pub const clash = "not saved: gallery 1 clashes"
 // Plays a scene on a machine that has the game, and no save.
 pub fn on_new_machine(scene: fn()) { on_machine_with(main.main, scene) }
 
-pub fn on_machine_with(program: concurrent fn() -> u8, scene: fn()) {
+// The same, where each key that changes the count takes this long.
+pub fn on_sluggish_machine(move_time: Duration, scene: fn()) {
+  on_machine_with(() => main.sluggish_main(move_time), scene)
+}
+
+fn on_machine_with(program: concurrent fn() -> u8, scene: fn()) {
   scenarios.run(program, autostart: false, settings: ["XDG_STATE_HOME=state"], scene)
 }
 

@@ -1,11 +1,10 @@
 // A second game, which waits for the folder and then takes it over.
 import server/scenarios { set_disk_fault, start_command, wait }
 import ./game {
-  Game, Parting, clash, endings, on_machine_with, on_new_machine, saved_game, two_games,
+  Game, Parting, clash, endings, on_new_machine, on_sluggish_machine, saved_game, two_games,
 }
 import /src/floors
 import /src/grid { Spot }
-import /src/main { sluggish_main }
 import /test/fixtures { question }
 
 with scenarios
@@ -217,29 +216,26 @@ test "on a slow disk, the warning goes with the write that takes over" {
 }
 
 test "a game that takes over in the middle of a key loses neither game's moves" {
-  on_machine_with(
-    () => sluggish_main(1s),
-    () => {
-      (first, second) = (Game.start(), Game.start())
-      first.process.type_text("jl")
-      second.process.type_text("gj\rkg")
-      wait(3s)
+  on_sluggish_machine(1s, () => {
+    (first, second) = (Game.start(), Game.start())
+    first.process.type_text("jl")
+    second.process.type_text("gj\rkg")
+    wait(3s)
 
-      // Opening the first gallery takes a second, and so does the step there.
-      second.process.type_text("k\rk")
-      is_opening = each(true, false)
-      wait(if is_opening { 200ms } else { 1200ms })
-      first.process.signal(:kill)
-      wait(4s)
-      counts = saved_game().progress[..2].map(progress => progress.visit.move_count)
-      if is_opening {
-        expect counts == [3, 1] and second.shows(" 3 moves") and not second.shows("not saved")
-        expect saved_game().visit().board.player == Spot { x: 2, y: 4 }
-      } else {
-        expect counts == [2, 0] and second.shows(clash)
-      }
-    },
-  )
+    // Opening the first gallery takes a second, and so does the step there.
+    second.process.type_text("k\rk")
+    is_opening = each(true, false)
+    wait(if is_opening { 200ms } else { 1200ms })
+    first.process.signal(:kill)
+    wait(4s)
+    counts = saved_game().progress[..2].map(progress => progress.visit.move_count)
+    if is_opening {
+      expect counts == [3, 1] and second.shows(" 3 moves") and not second.shows("not saved")
+      expect saved_game().visit().board.player == Spot { x: 2, y: 4 }
+    } else {
+      expect counts == [2, 0] and second.shows(clash)
+    }
+  })
 }
 
 test "whatever fails while two games take over, nothing that was saved is lost" {
