@@ -62,7 +62,7 @@ pub fn App.to_save(self) -> Save {
     result.records.get(galleries.all[index].title) == progress.record()
   }
 
-  var records = Map<Text, Record>()
+  var records: Records = Map()
   for index, progress in @progress {
     invariant every other, kept in @progress {
       records.get(galleries.all[other].title) == if other < index { kept.record() } else { none }

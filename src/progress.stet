@@ -34,7 +34,7 @@ pub data Record {
 
 // Returns whether undo goes back through all of the other's history, and the best is as good.
 pub fn Record.includes(self, other: Record) -> Bool {
-  @history.first_items(other.history.size) == other.history and is_as_good(@best, other.best)
+  @history.starts_with(other.history) and is_as_good(@best, other.best)
 }
 
 // Returns this record, with the other's best if that's better.

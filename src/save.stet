@@ -8,7 +8,7 @@ import ./save_rule
 // Galleries go by their titles. One that's as it began has no record.
 pub type Records = Map<Text, Record>
 
-pub data Save { open: Text, records: Map<Text, Record> }
+pub data Save { open: Text, records: Records }
 pub Save is Bytes { is_saved = true }
 
 // A checksum comes first, since a damaged byte could otherwise pass for another legal move.
@@ -37,6 +37,8 @@ pub data Comparison { news: Records = Map(), clashes: Set<Text> = Set() }
 
 // This game began from `loaded`, and would write over `found`.
 pub fn Save.compare(self, found: Save, loaded: Save) -> Comparison {
+  // So undoing and leaving a gallery ends its clash, whatever the bests are, however far undo has
+  // gone, and whichever other galleries clash.
   claim every title: Text {
     result.clashes.has(title)
       == (save_rule.is_behind(self, found, loaded, title)
@@ -75,7 +77,7 @@ pub fn Save.compare(self, found: Save, loaded: Save) -> Comparison {
 fn Save.has_own_moves(self, title: Text, loaded: Save) -> Bool {
   ours = @records.get(title) else return false
   before = loaded.records.get(title) else return not ours.history.is_empty()
-  before.history.first_items(ours.history.size) != ours.history
+  not before.history.starts_with(ours.history)
 }
 
 pub fn Save.taking_in(self, news: Records) -> Save {

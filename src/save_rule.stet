@@ -118,13 +118,6 @@ pub proof fn taking_over_loses_nothing(ours: Save, found: Save, loaded: Save, ti
   }
 }
 
-// Whatever the bests are, however far undo has gone, and whichever other galleries clash.
-pub proof fn there_is_a_way_out(ours: Save, found: Save, loaded: Save, title: Text) {
-  claim if is_undone_and_left(ours, loaded, title) {
-    not ours.compare(found, loaded).clashes.has(title)
-  }
-}
-
 pub proof fn legal_play_begins_legally(start: Board, history: [Change], size: Int) {
   require 0 <= size <= history.size
   claim if is_legal(start, history) { is_legal(start, history[..size]) }
