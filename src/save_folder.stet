@@ -14,18 +14,20 @@ const lock_patience = 100ms
 // No game that fits in memory has a save this large, and reading one could use all of it up.
 const max_save_bytes = 1 << 30
 
+// Which folder a game found when it started. One that has taken its place may be another game's.
+// Whoever has this keeps the folder open, or a new one could get its inode number and pass for it.
+type Site { path: Path, identity: io.Stat }
+
 // The right to write the save, which only one game has at a time. The lock keeps the folder open.
 pub type SaveFolder {
-  path: Path,
+  site: Site,
   lock: io.Lock,
-  locked: io.Stat,
   // What the save may hold that needs no copy, since this game has restored, kept or written it.
   replaceable: List<List<u8>> = [],
 }
 
-// A folder that another game had when this one started. It's kept open, since a folder that
-// replaced it could otherwise get its inode number, and pass for it.
-pub type BusyFolder { path: Path, opened: io.Folder }
+// A folder that another game had when this one started.
+pub type BusyFolder { site: Site, opened: io.Folder }
 
 pub type Access = own(SaveFolder) | waiting(BusyFolder)
 
@@ -55,14 +57,12 @@ pub fn open() -> (App, Access?) {
   var access: Access? = reach(path) catch _ { none }
   found = read_save(path) catch _ { return (App.new(), none) }
   contents = found else return (App.new(), access)
-  if edit access is some(:own(folder)) { folder.replaceable = [contents] }
+  var game = restore(contents)
+  if edit access is some(:own(folder)) and not folder.adopt(contents, edit game.loss) {
+    return (game, none)
+  }
 
-  var (game, is_whole) = restore(contents)
-  if is_whole { return (game, access) }
-
-  is_kept = access is some(:own(folder)) and folder.keep(contents)
-  game.loss = if is_kept { :old_save_kept } else { :old_save_not_kept }
-  (game, if is_kept or access is some(:waiting(_)) { access } else { none })
+  (game, access)
 }
 
 // Returns the right to write, if the folder is free and `may_replace` agrees to what can be
@@ -81,14 +81,34 @@ pub fn BusyFolder.take_over(self, may_replace: fn(Save) -> Bool) -> (SaveFolder,
     }
   }
 
-  var folder = cores.without_blocking(() => lock(@path, @opened))
-  contents = cores.without_blocking(() => folder.read()) else return (folder, none)
-  folder.replaceable = [contents]
+  var folder = cores.without_blocking(() => @site.lock(@opened))
+  contents = cores.without_blocking(() => @site.read()) else return (folder, none)
+  var game = restore(contents)
+  if may_replace(game.to_save()) and folder.adopt(contents, edit game.loss) {
+    (folder, game.loss)
+  } else {
+    none
+  }
+}
 
-  (game, is_whole) = restore(contents)
-  if not may_replace(game.to_save()) { return none }
-  if is_whole { return (folder, none) }
-  if folder.keep(contents) { (folder, :old_save_kept) } else { none }
+// Returns what can be restored. If that isn't all, it has a loss, and no copy has been kept yet.
+fn restore(contents: [u8]) -> App {
+  saved = Save.decode(contents)
+  var game = if saved is some(sound) { App.restore(sound) } else { App.new() }
+  game.loss = if saved == game.to_save() { none } else { :old_save_not_kept }
+  game
+}
+
+// Makes a save that has just been restored this game's to replace. If there was a loss, that takes
+// a copy, and this returns false if none can be kept.
+fn SaveFolder.adopt(edit self, contents: [u8], edit loss: Loss?) -> Bool {
+  if loss is not none {
+    if not @keep(contents) { return false }
+    loss = :old_save_kept
+  }
+
+  @replaceable = [contents]
+  true
 }
 
 // Returns whether the save that this game last loaded or wrote is still there. If another game may
@@ -103,11 +123,8 @@ pub fn is_still_saved(access: Access?, saved: Save) -> Bool {
 
 fn read_again(access: Access?) -> List<u8>? {
   match access {
-    some(:own(folder)) => folder.read()
-    some(:waiting(busy)) => {
-      check_in_place(busy.path, try busy.opened.stat())
-      read_save(busy.path)
-    }
+    some(:own(folder)) => folder.site.read()
+    some(:waiting(busy)) => busy.site.read()
     none => read_save(try location())
   }
 }
@@ -119,23 +136,26 @@ fn location() -> Path? {
 fn reach(path: Path) -> Access {
   io.make_folders(path)
   opened = io.Folder.open_to_edit(path)
-  folder = lock(path, opened) catch io.Error { reason: :busy, .. } {
-    return :waiting(BusyFolder { path, opened })
+  site = Site { path, identity: opened.stat() else fail io.error(path, :missing) }
+  folder = site.lock(opened) catch io.Error { reason: :busy, .. } {
+    return :waiting(BusyFolder { site, opened })
   }
 
   :own(folder)
 }
 
-fn lock(path: Path, opened: io.Folder) -> SaveFolder {
-  locked = opened.stat() else fail io.error(path, :missing)
-  SaveFolder { path, lock: opened.lock(lock_patience), locked }
+fn Site.lock(self, opened: io.Folder) -> SaveFolder {
+  SaveFolder { site: self, lock: opened.lock(lock_patience) }
 }
 
-// Returns what can be restored, and whether that's all of it.
-fn restore(contents: [u8]) -> (App, Bool) {
-  saved = Save.decode(contents) else return (App.new(), false)
-  game = App.restore(saved)
-  (game, saved == game.to_save())
+fn Site.check_in_place(self) {
+  is_in_place = io.stat(@path) is some(now) and now.is_same_file(@identity)
+  if not is_in_place { fail io.error(@path, :changed) }
+}
+
+fn Site.read(self) -> List<u8>? {
+  @check_in_place()
+  read_save(@path)
 }
 
 // Returns none if there's no save yet.
@@ -150,8 +170,8 @@ fn read_save(folder: Path) -> List<u8>? {
 fn SaveFolder.keep(self, contents: [u8]) -> Bool {
   for number in 1..Int.max_value() {
     cores.without_blocking(() => {
-      check_in_place(@path, @locked)
-      io.save_new("{@path}/progress.old-{number}", contents)
+      @site.check_in_place()
+      io.save_new("{@site.path}/progress.old-{number}", contents)
     }) catch e {
       if e is io.Error { reason: :exists, .. } { continue }
       return false
@@ -163,16 +183,6 @@ fn SaveFolder.keep(self, contents: [u8]) -> Bool {
   false
 }
 
-// A folder that has taken this one's place may be another game's.
-fn check_in_place(path: Path, folder: io.Stat) {
-  if not (io.stat(path) is some(now) and now.is_same_file(folder)) { fail io.error(path, :changed) }
-}
-
-fn SaveFolder.read(self) -> List<u8>? {
-  check_in_place(@path, @locked)
-  read_save(@path)
-}
-
 // A save that something else has changed is kept first. If this fails, the save is still whole.
 pub fn SaveFolder.write(edit self, latest: Save) {
   claim before io.save(_, _, _) {
@@ -182,17 +192,17 @@ pub fn SaveFolder.write(edit self, latest: Save) {
       }
   }
 
-  found = cores.without_blocking(() => @read())
+  found = cores.without_blocking(() => @site.read())
   if found is some(contents) and not @replaceable.has(contents) and not @keep(contents) {
-    fail io.error(@path, :changed)
+    fail io.error(@site.path, :changed)
   }
 
   // A write that fails may have replaced the save all the same.
   encoded = latest.encode()
   @replaceable = if found is some(contents) { [encoded, contents] } else { [encoded] }
   cores.without_blocking(() => {
-    check_in_place(@path, @locked)  // Keeping a copy may have taken seconds.
-    io.save("{@path}/progress", encoded)
+    @site.check_in_place()  // Keeping a copy may have taken seconds.
+    io.save("{@site.path}/progress", encoded)
   })
 
   @replaceable = [encoded]
