@@ -14,6 +14,7 @@ import ./app { App }
 import ./autosave { Autosave, Ledger }
 import ./save_folder
 import ./view
+import ./warning
 
 // There's no other way to change a file.
 claim never uses files except [
@@ -34,7 +35,7 @@ fn play(after_view: concurrent fn(App)) -> ui.Ending {
   (opened, access) = save_folder.open()
   options = ui.Options { uses_mouse: false, uses_alt: false, redraw_on: autosave.changed }
   with Autosave = Ledger.new(opened, access) {
-    autosave.during(view.warn_while_waiting, () => {
+    autosave.during(warning.write_while_waiting, () => {
       var app = copy opened
       ui.run(edit app, options, (edit draft, edit provider) => {
         autosave.catch_up(edit draft)

@@ -21,6 +21,9 @@ pub const amber: Color = :rgb(200, 140, 20)  // With 16 colors, a brighter one i
 const stone: Color = :rgb(165, 130, 150)
 const sky: Color = :rgb(110, 215, 255)
 
+// Text of this color, on the water that fills the screen.
+pub fn ink(color: Color) -> Style { Style { color, background: water } }
+
 pub table background(is_land: Bool, is_floor: Bool) -> Color {
   false | false => water
   false | true  => :rgb(28, 42, 72)

@@ -1,5 +1,4 @@
 // What the screen shows, and what each key does.
-import screen_io { ScreenIo }
 import extra/term_ui as ui
 import extra/tui { Color, Key, Run, Style }
 import ./app { App, GalleryIndex, Loss }
@@ -8,10 +7,11 @@ import ./board { Refusal }
 import ./galleries
 import ./grid { Side }
 import ./key_rule
-import ./picture
+import ./picture { ink }
 import ./progress { Progress }
 import ./replay { Replay }
 import ./visit { Visit }
+import ./warning
 
 const replay_beat = 350ms
 
@@ -128,21 +128,21 @@ pub fn show(edit app: App) {
     if event is :key(_, _) and app.screen is :playing { app.loss = none }
 
     // term_ui goes on to suspend the game, and that stops the saving task too.
-    if event is :key(:char('z'), :ctrl) { _ = save_now(app) }
+    if event is :key(:char('z'), :ctrl) {
+      _ = autosave.save_now(app, warning.write_while_key_waits)
+    }
+
     false
   })
 
   if app.is_asking_to_quit {
     handle_answer(edit app)
   } else if ui.is_pressed(:char('q')) {
-    if save_now(app) { ui.quit() } else { app.is_asking_to_quit = true }
+    is_saved = autosave.save_now(app, warning.write_while_key_waits)
+    if is_saved { ui.quit() } else { app.is_asking_to_quit = true }
   }
 
-  // The warning has to come with no key pressed.
-  if Autosave.time_to_warning() is some(left) and left > 0s { _ = ui.after("warning", left) }
-  should_warn = Autosave.should_warn()
-  if ui.has_changed("should warn", "{should_warn}") and should_warn { warn_between_keys() }
-
+  warning.keep_time()
   ui.column(height: :fill, style: ink(picture.mist), () => match app.screen {
     :playing => play_screen(edit app)
     :help => help_screen(edit app)
@@ -152,31 +152,6 @@ pub fn show(edit app: App) {
 
   // This comes last, so that nothing floats over it.
   if app.is_asking_to_quit { quit_question() }
-}
-
-fn save_now(app: App) -> Bool {
-  autosave.save_now(app, () => {
-    warn_while_waiting()
-    ui.repaint()
-  })
-}
-
-// Writes over the top line, since term_ui draws nothing while a handler waits or once it has ended.
-pub fn warn_while_waiting() {
-  (columns, _) = ScreenIo.size()
-  var line = tui.Frame.new((columns, 1))
-  line.put(0, 0, " Waiting for the disk".pad_end(columns), ink(picture.mist))
-  line.put(columns - 11, 0, " not saved ", ink(picture.coral))
-  _ = ScreenIo.draw("\x1b[H" + tui.format_runs(line.runs()[0], ScreenIo.palette()))
-}
-
-// Writes in the top line's gap until the next frame. term_ui draws none before it has handled all
-// the keys that came at once, which in a long game can take seconds.
-fn warn_between_keys() {
-  (columns, _) = ScreenIo.size()
-  warning = Run { text: " not saved ", style: ink(picture.coral) }
-  _ = ScreenIo.draw("\x1b[1;{columns / 2}H" + tui.format_runs([warning], ScreenIo.palette()))
-  ui.repaint()
 }
 
 // It floats over the line of keys, so it shows even in a window that has no room for that line.
@@ -322,8 +297,8 @@ fn standing(progress: Progress) -> Text {
 // Centers the content below the game's name.
 fn page(content: fn()) {
   // The warning floats, since the help fills the smallest window.
-  if Autosave.should_warn() {
-    ui.overlay(:top_right, () => ui.row(padding: (1, 0), style: ink(picture.mist), saving_warning))
+  if warning.is_due() {
+    ui.overlay(:top_right, () => ui.row(padding: (1, 0), style: ink(picture.mist), warning.label))
   }
 
   ui.spacer()
@@ -340,27 +315,14 @@ fn page(content: fn()) {
   ui.spacer()
 }
 
-fn ink(color: Color) -> Style { Style { color, background: picture.water } }
-
 fn title_line(app: App, detail: Str) {
   ui.row(gap: 2, padding: (1, 0), () => {
     ui.label("{app.current + 1}/{galleries.all.size}", style: ink(picture.mist))
     ui.label(app.gallery().title, style: Style { ..ink(picture.chalk), bold: true })
     ui.spacer()
-    if Autosave.should_warn() { saving_warning() }
+    if warning.is_due() { warning.label() }
     ui.label(detail, style: ink(picture.mist))
   })
-}
-
-fn saving_warning() {
-  // In a narrow window, the reason would crowd out the title and the count.
-  warning = if Autosave.first_clash() is some(index) and ScreenIo.size().0 >= 80 {
-    "not saved: gallery {index + 1} clashes"
-  } else {
-    "not saved"
-  }
-
-  ui.label(warning, style: ink(picture.coral), width: :fixed(warning.size))
 }
 
 fn islands(shown: Visit) {
