@@ -11,10 +11,10 @@ import screen_io { ScreenIo }
 import terminal
 import extra/term_ui as ui
 import ./app { App }
-import ./autosave { Autosave, Ledger }
+import ./autosave
+import ./ledger { Autosave, Ledger }
 import ./save_folder
 import ./view
-import ./warning
 
 // There's no other way to change a file.
 claim never uses files except [
@@ -33,9 +33,9 @@ const time_to_stop = 20s
 // Opens the saved game, and runs the view until it ends.
 fn play(after_view: concurrent fn(App)) -> ui.Ending {
   (opened, access) = save_folder.open()
-  options = ui.Options { uses_mouse: false, uses_alt: false, redraw_on: autosave.changed }
+  options = ui.Options { uses_mouse: false, uses_alt: false, redraw_on: ledger.changed }
   with Autosave = Ledger.new(opened, access) {
-    autosave.during(warning.write_while_waiting, () => {
+    autosave.during(access, () => {
       var app = copy opened
       ui.run(edit app, options, (edit draft, edit provider) => {
         autosave.catch_up(edit draft)

@@ -2,11 +2,12 @@
 import extra/term_ui as ui
 import extra/tui { Color, Key, Run, Style }
 import ./app { App, GalleryIndex, Loss }
-import ./autosave { Autosave }
+import ./autosave
 import ./board { Refusal }
 import ./galleries
 import ./grid { Side }
 import ./key_rule
+import ./ledger { Autosave }
 import ./picture { ink }
 import ./progress { Progress }
 import ./replay { Replay }

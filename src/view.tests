@@ -1,11 +1,11 @@
-import ./autosave { Ledger }
 import ./board { Move }
 import ./controls { Control, key_for }
 import ./grid { Spot }
 import ./inked
+import ./ledger { Ledger }
 import /test/fixtures { first_solution, question }
 
-// These games can't save. autosave.tests plays those that can.
+// These games can't save. The tests in sittings/ play those that can.
 with Autosave = Ledger.new(App.new(), access: none)
 
 type Player { app: App, session: ui.Session }

@@ -2,7 +2,7 @@
 import screen_io { ScreenIo }
 import extra/term_ui as ui
 import extra/tui { Run }
-import ./autosave { Autosave }
+import ./ledger { Autosave, Status }
 import ./picture { ink }
 
 const words = "not saved"
@@ -11,18 +11,40 @@ const color = picture.coral
 // In a narrower window, the reason would crowd out the title and the count.
 const columns_for_reason = 80
 
-pub fn is_due() -> Bool { Autosave.should_warn() }
+// How long a change may go unsaved with no warning. The rest of its second is for drawing that.
+const patience = 900ms
+
+// A wait this short isn't worth a word.
+const moment = 40ms
+
+pub fn is_due() -> Bool {
+  status = Autosave.status()
+  status.is_failing or (time_left(status) is some(left) and left <= 0s)
+}
+
+// Returns none if every change is on disk.
+fn time_left(status: Status) -> Duration? {
+  (try status.unsaved_since) + patience - Clock.monotonic()
+}
+
+// Returns how long the screen may now stand still for the disk before it has to say so.
+pub fn silent_wait() -> Duration {
+  status = Autosave.status()
+  if status.is_failing { return patience }  // The screen says "not saved" already.
+  max(time_left(status) else 0s, moment)
+}
 
 // Makes sure that the warning comes on time, whether no key is pressed or a great many are.
 pub fn keep_time() {
-  if Autosave.time_to_warning() is some(left) and left > 0s { _ = ui.after("warning", left) }
+  if time_left(Autosave.status()) is some(left) and left > 0s { _ = ui.after("warning", left) }
   should_warn = is_due()
   if ui.has_changed("should warn", "{should_warn}") and should_warn { write_between_keys() }
 }
 
 // The warning as a part of a screen.
 pub fn label() {
-  text = if Autosave.first_clash() is some(index) and ScreenIo.size().0 >= columns_for_reason {
+  text = if Autosave.status().first_clash is some(index)
+      and ScreenIo.size().0 >= columns_for_reason {
     "{words}: gallery {index + 1} clashes"
   } else {
     words
