@@ -1,8 +1,9 @@
 // What the screen and the saving task know about each other.
 import tasks
 import ./app { App, GalleryIndex, Loss }
-import ./galleries
-import ./save { Comparison, Records, Save }
+import ./backlog { Backlog }
+import ./findings { Findings }
+import ./save { Records, Save }
 import ./save_folder { Access }
 
 // The screen has something new for the saving task.
@@ -40,22 +41,13 @@ pub type Ledger {
   saved: Save,
   // That was missing or changed when the game last looked.
   is_gone: Bool = false,
-  // `latest` is waiting for its turn to be written.
-  has_pending: Bool,
+  backlog: Backlog,
   has_hurry: Bool = false,
   is_writing: Bool = false,
   is_over: Bool = false,
-  // When the oldest change was made that isn't on disk, and the oldest that no write has begun on.
-  unsaved_since: MonotonicTime? = none,
-  pending_since: MonotonicTime? = none,
   // A game that's waiting for the folder counts as one whose last write failed.
   has_failed: Bool,
-  // The save that a waiting game last found, and how this game compares with it. Every write has to
-  // include the news, until the screen takes it.
-  found: Save,
-  comparison: Comparison = Comparison {},
-  // Whether taking over has kept a save that didn't fit, until the screen takes this.
-  loss: Loss? = none,
+  findings: Findings,
 }
 
 // All that the warning goes by.
@@ -67,14 +59,17 @@ pub data Status {
 }
 
 pub fn Ledger.new(opened: App, access: Access?) -> Ledger {
+  // A save that didn't fit is replaced at once, or the next start would report it again.
+  var backlog = Backlog.new()
+  if opened.loss is :old_save_kept { backlog.add_rewrite() }
+
   loaded = opened.to_save()
   Ledger {
     may_write: access is not none,
     latest: loaded,
     saved: loaded,
-    found: loaded,
-    // A save that didn't fit is replaced at once, or the next start would report it again.
-    has_pending: opened.loss is :old_save_kept,
+    backlog,
+    findings: Findings.new(loaded),
     has_failed: access is some(:waiting(_)),
   }
 }
@@ -86,9 +81,7 @@ fn Ledger.offer(edit self, take latest: Save) {
 }
 
 fn Ledger.want_write(edit self) {
-  @has_pending = true
-  @pending_since = @pending_since else Clock.monotonic()
-  @unsaved_since = @unsaved_since else @pending_since
+  @backlog.add_change(Clock.monotonic())
   write_wanted.wake_all()
 }
 
@@ -101,8 +94,8 @@ fn Ledger.hurry(edit self) {
 fn Ledger.status(self) -> Status {
   Status {
     is_failing: not @may_write or @has_failed,
-    unsaved_since: @unsaved_since,
-    first_clash: galleries.all.find_where(gallery => @comparison.clashes.has(gallery.title)),
+    unsaved_since: @backlog.unsaved_since,
+    first_clash: @findings.first_clash(),
   }
 }
 
@@ -112,7 +105,7 @@ fn Ledger.on_disk(self) -> Records {
   if @is_gone { Map() } else { @saved.records }
 }
 
-fn Ledger.is_pending(self) -> Bool { @may_write and @has_pending }
+fn Ledger.is_pending(self) -> Bool { @may_write and @backlog.wants_write() }
 
 fn Ledger.is_hurried(self) -> Bool { @has_hurry }
 
@@ -128,21 +121,23 @@ fn Ledger.is_closed(self) -> Bool { @is_over }
 // A save that has gone is written again, and so is one whose last write failed.
 fn Ledger.end_check(edit self, is_still_saved: Bool) {
   (@has_hurry, @is_gone) = (false, not is_still_saved)
-  @has_pending = @has_pending or @has_failed
+  if @has_failed { @backlog.add_rewrite() }
   if @is_gone { @want_write() }
   changed.wake_all()
 }
 
 fn Ledger.begin_write(edit self) -> (Save, Records) {
-  (@has_pending, @pending_since, @is_writing) = (false, none, true)
-  (@latest, @comparison.news)
+  @backlog.begin_attempt()
+  @is_writing = true
+  (@latest, @findings.comparison.news)
 }
 
 // `written` is none if the write failed.
 fn Ledger.end_write(edit self, take written: Save?) {
   (@is_writing, @has_failed) = (false, written is none)
   if take written is some(now) {
-    (@saved, @is_gone, @unsaved_since) = (now, false, @pending_since)
+    (@saved, @is_gone) = (now, false)
+    @backlog.confirm_attempt()
   }
 
   changed.wake_all()
@@ -150,36 +145,29 @@ fn Ledger.end_write(edit self, take written: Save?) {
 
 // Returns whether this game may write over the save that it has found.
 fn Ledger.accept(edit self, found: Save) -> Bool {
-  claim @comparison == @latest.compare(found, @saved) and result == @comparison.clashes.is_empty()
+  claim @findings.comparison == @latest.compare(found, @saved)
+    and result == @findings.comparison.clashes.is_empty()
 
-  (@found, @comparison) = (found, @latest.compare(found, loaded: @saved))
-  @comparison.clashes.is_empty()
+  @findings.compare(@latest, found, loaded: @saved)
+  @findings.comparison.clashes.is_empty()
 }
 
 // The game is now waiting for some other reason, or not at all.
-fn Ledger.forget_clashes(edit self) { @comparison.clashes = Set() }
+fn Ledger.forget_clashes(edit self) { @findings.forget_clashes() }
 
 // The screen has to show this before the next key, which would take it away.
 fn Ledger.note_loss(edit self, loss: Loss?) {
-  @loss = loss
+  @findings.loss = loss
   changed.wake_all()
 }
 
 fn Ledger.take_findings(edit self) -> (Records, Loss?) {
-  // The last key may have ended a clash, and the next may open that gallery again.
-  if not @comparison.clashes.is_empty() { @comparison = @latest.compare(@found, loaded: @saved) }
-
-  news = replace(edit @comparison.news, Map())
+  news = @findings.take_news(@latest, loaded: @saved)
   if not news.is_empty() {
-    // A better best of this game's own is in the news, but not on the disk.
-    for title, theirs in @found.records {
-      if news.has(title) { @saved.records[title] = theirs }
-    }
-
-    // Every write has included the news, so it isn't a change that could be late.
-    (@latest, @has_pending) = (@latest.taking_in(news), true)
+    (@latest, @saved) = (@latest.taking_in(news), @saved.taking_in(@findings.as_found(news)))
+    @backlog.add_rewrite()  // Every write has included the news, so it isn't a change.
     write_wanted.wake_all()
   }
 
-  (news, @loss.take())
+  (news, @findings.loss.take())
 }
