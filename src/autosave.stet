@@ -3,7 +3,7 @@ import cores
 import io
 import tasks
 import ./app { App }
-import ./ledger { Autosave, changed, write_wanted }
+import ./ledger { Autosave, Saver, changed, work_wanted }
 import ./save { Save }
 import ./save_folder { Access }
 import ./warning
@@ -39,14 +39,14 @@ pub fn save_now(game: App, warn: fn()) -> Bool {
 
 // The screen is frozen meanwhile, so this calls `warn` if a change becomes late.
 fn await_save(warn: fn()) {
-  Autosave.hurry()
-  _ = changed.wait_until(
-    () => not Autosave.is_busy() or Autosave.status().unsaved_since is not none
-  )
-  if changed.wait_until(warning.silent_wait(), () => not Autosave.is_busy()) { return }
+  Autosave.request_check()
+  _ = changed.wait_until(() => is_settled() or Autosave.status().unsaved_since is not none)
+  if changed.wait_until(warning.silent_wait(), is_settled) { return }
   warn()
-  _ = changed.wait_until(() => not Autosave.is_busy())
+  _ = changed.wait_until(is_settled)
 }
+
+fn is_settled() -> Bool { Autosave.status().is_settled }
 
 // Saves what's offered while `play` runs, and once more after it. A signal ends only `play`.
 pub fn during<R>(take access: Access?, play: concurrent fn() -> R) -> R {
@@ -58,7 +58,7 @@ pub fn during<R>(take access: Access?, play: concurrent fn() -> R) -> R {
       () => {
         ending = play()
         tasks.uncanceled(forever, () => await_save(warning.write_while_waiting))
-        Autosave.close()
+        Autosave.request_stop()
         ending
       },
     )
@@ -69,62 +69,52 @@ pub fn during<R>(take access: Access?, play: concurrent fn() -> R) -> R {
 
 fn write_changes() {
   var access = Handover.deliver()
-  while not Autosave.is_closed() {
-    is_waiting = access is some(:waiting(_))
-    _ = write_wanted.wait_until(() => is_waiting or Autosave.is_busy() or Autosave.is_closed())
+  while Saver.request() is not :stop {
+    _ = work_wanted.wait_until(() => Saver.has_work())
     next = Clock.monotonic() + rest
-    check_and_write(edit access)
+    if Saver.request() is :check {
+      Saver.end_check(save_folder.is_still_saved(access, Saver.last_saved()))
+    }
+
+    if edit access is some(reached) { write_latest(edit reached) }
     pause = if access is some(:waiting(_)) { rest_while_waiting } else { next - Clock.monotonic() }
-    _ = write_wanted.wait_until(pause, () => Autosave.is_hurried() or Autosave.is_closed())
+    _ = work_wanted.wait_until(pause, () => Saver.request() is not none)
   }
 }
 
-fn check_and_write(edit access: Access?) {
-  if Autosave.is_hurried() {
-    Autosave.end_check(save_folder.is_still_saved(access, Autosave.last_saved()))
-  }
-
-  if edit access is some(reached) and (reached is :waiting(_) or Autosave.is_pending()) {
-    write_latest(edit reached)
-  }
-}
-
-// A game that's waiting takes over first, if it can.
+// Writes if that's wanted. A game that's waiting takes over first, if it can.
 fn write_latest(edit access: Access) {
   // Nothing counts as saved until it's on the disk.
-  claim before Autosave.end_write(written) {
-    if written is some(now) {
-      last Autosave.begin_write() returned (_, news)
-        and io.save(_, now.taking_in(news).encode(), _) returned _
-    }
+  claim before Saver.confirm_write(written) {
+    last Saver.begin_write() returned some((_, news))
+      and io.save(_, written.taking_in(news).encode(), _) returned _
   }
 
   // A waiting game writes only with the lock.
   claim before io.save(_, _, _) { old access is :own(_) or io.Folder.lock returned _ }
 
   take_over(edit access)
-  :own(folder) = edit access else return Autosave.end_write(none)
-  (latest, news) = Autosave.begin_write()
-  folder.write(latest.taking_in(news)) catch _ { return Autosave.end_write(none) }
-  Autosave.end_write(latest)
+  :own(folder) = edit access else return
+  (latest, news) = Saver.begin_write() else return
+  folder.write(latest.taking_in(news)) catch _ { return Saver.fail_write() }
+  Saver.confirm_write(latest)
 }
 
 fn take_over(edit access: Access) {
   // A waiting game gets the folder only if the ledger has accepted the save that's there.
   claim after io.read(_, _) returned contents {
     if access is :own(_) and Save.decode(contents) is some(found) {
-      Autosave.accept(App.restore(found).to_save()) returned true
+      Saver.accept(App.restore(found).to_save()) returned true
     }
   }
 
   :waiting(busy) = access else return
-  _ = Autosave.begin_write()  // The player may move meanwhile, so what to write is asked again.
-  taken = busy.take_over(found => Autosave.accept(found)) catch _ {
-    return Autosave.forget_clashes()
+  Saver.begin_take_over()
+  taken = busy.take_over(found => Saver.accept(found)) catch _ {
+    return Saver.end_take_over(:unavailable)
   }
 
-  (folder, loss) = take taken else return
+  (folder, loss) = take taken else return Saver.end_take_over(:refused)
   access = :own(folder)
-  Autosave.forget_clashes()
-  Autosave.note_loss(loss)
+  Saver.end_take_over(:done(loss))
 }

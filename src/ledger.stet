@@ -1,4 +1,5 @@
-// What the screen and the saving task know about each other.
+// What the screen and the saving task know about each other. Either may act between two of the
+// other's calls, so whatever has to change together does so in one method.
 import tasks
 import ./app { App, GalleryIndex, Loss }
 import ./backlog { Backlog }
@@ -7,167 +8,201 @@ import ./save { Records, Save }
 import ./save_folder { Access }
 
 // The screen has something new for the saving task.
-pub const write_wanted = tasks.Notify.new()
+pub const work_wanted = tasks.Notify.new()
 
 // The saving task has something new for the screen.
 pub const changed = tasks.Notify.new()
 
-// Either side may act between two of the other's calls, so whatever has to change together does so
-// in one method.
-pub locked port Autosave = Ledger {
-  offer,
-  hurry,
-  status,
-  last_saved,
-  on_disk,
-  is_pending,
-  is_hurried,
-  is_busy,
-  close,
-  is_closed,
-  end_check,
-  begin_write,
-  end_write,
-  accept,
-  forget_clashes,
-  note_loss,
-  take_findings,
+// The screen's side of the ledger.
+pub port Autosave {
+  offer(take latest: Save)
+  take_findings() -> (Records, Loss?)
+  status() -> Status
+  on_disk() -> Records
+
+  // Has the saving task see that the save is still there, and then write without resting.
+  request_check()
+  request_stop()
 }
 
-pub type Ledger {
-  may_write: Bool,
+// The saving task's side. It has at most one check, take-over or write under way.
+pub port Saver {
+  has_work() -> Bool
+  request() -> Request?
+  last_saved() -> Save
+  end_check(is_still_saved: Bool)
+
+  begin_take_over()
+
+  // Returns whether this game may write over the save that it has found.
+  accept(found: Save) -> Bool
+  end_take_over(outcome: TakeOver)
+
+  // Returns the latest game and the news that has to be written with it, if a write is wanted.
+  begin_write() -> (Save, Records)?
+  confirm_write(take written: Save)
+  fail_write()
+}
+
+// Where the saving task is. A game that has the folder is `keeping_up` between writes, but `behind`
+// if the last one failed, or if it has taken over and not yet written.
+table Phase   | is_failing: Bool | is_at_work: Bool {
+  read_only   | true             | false
+  waiting     | true             | false
+  taking_over | true             | true
+  behind      | true             | false
+  catching_up | true             | true
+  keeping_up  | false            | false
+  writing     | false            | true
+}
+
+// What the screen is waiting for. Either one cuts the saving task's rest short.
+pub type Request = check | stop
+
+pub locked type Ledger {
+  phase: Phase,
+  request: Request? = none,
   latest: Save,
   // What this game last loaded or wrote.
   saved: Save,
   // That was missing or changed when the game last looked.
   is_gone: Bool = false,
   backlog: Backlog,
-  has_hurry: Bool = false,
-  is_writing: Bool = false,
-  is_over: Bool = false,
-  // A game that's waiting for the folder counts as one whose last write failed.
-  has_failed: Bool,
   findings: Findings,
 }
 
-// All that the warning goes by.
+// How saving stands, for the warning and for a screen that's waiting.
 pub data Status {
   is_failing: Bool,
+  // The saving task has done all that it was asked to, whether or not that worked.
+  is_settled: Bool,
   // When the oldest change was made that isn't on disk.
   unsaved_since: MonotonicTime?,
   first_clash: GalleryIndex?,
 }
 
+// How a try at taking over has ended. `refused` is for a clash, or a bad save that can't be kept.
+pub type TakeOver = unavailable | refused | done(Loss?)
+
 pub fn Ledger.new(opened: App, access: Access?) -> Ledger {
+  phase: Phase = match access {
+    some(:own(_)) => :keeping_up
+    some(:waiting(_)) => :waiting
+    none => :read_only
+  }
+
   // A save that didn't fit is replaced at once, or the next start would report it again.
   var backlog = Backlog.new()
   if opened.loss is :old_save_kept { backlog.add_rewrite() }
 
   loaded = opened.to_save()
-  Ledger {
-    may_write: access is not none,
-    latest: loaded,
-    saved: loaded,
-    backlog,
-    findings: Findings.new(loaded),
-    has_failed: access is some(:waiting(_)),
+  Ledger { phase, latest: loaded, saved: loaded, backlog, findings: Findings.new(loaded) }
+}
+
+fn Ledger.wants_write(self) -> Bool { @phase is not :read_only and @backlog.wants_write() }
+
+pub Ledger is Autosave {
+  fn offer(edit self, take latest: Save) {
+    if latest == @latest { return }
+    @latest = latest
+    @backlog.add_change(Clock.monotonic())
+    work_wanted.wake_all()
+  }
+
+  fn take_findings(edit self) -> (Records, Loss?) {
+    news = @findings.take_news(@latest, loaded: @saved)
+    if not news.is_empty() {
+      (@latest, @saved) = (@latest.taking_in(news), @saved.taking_in(@findings.as_found(news)))
+      @backlog.add_rewrite()  // Every write has included the news, so it isn't a change.
+      work_wanted.wake_all()
+    }
+
+    (news, @findings.loss.take())
+  }
+
+  fn status(self) -> Status {
+    Status {
+      is_failing: @phase.is_failing,
+      is_settled: @request is not :check and not @wants_write() and not @phase.is_at_work,
+      unsaved_since: @backlog.unsaved_since,
+      first_clash: @findings.first_clash(),
+    }
+  }
+
+  fn on_disk(self) -> Records {
+    if @is_gone { Map() } else { @saved.records }
+  }
+
+  fn request_check(edit self) {
+    // Such a game can't mend the save, and loses nothing if it has gone. So it doesn't wait for a
+    // disk that it may never have reached.
+    if @phase is :read_only and @saved.records.is_empty() { return }
+    @request = :check
+    work_wanted.wake_all()
+  }
+
+  fn request_stop(edit self) {
+    @request = :stop
+    work_wanted.wake_all()
   }
 }
 
-fn Ledger.offer(edit self, take latest: Save) {
-  if latest == @latest { return }
-  @latest = latest
-  @want_write()
-}
+pub Ledger is Saver {
+  fn has_work(self) -> Bool { @request is not none or @phase is :waiting or @wants_write() }
 
-fn Ledger.want_write(edit self) {
-  @backlog.add_change(Clock.monotonic())
-  write_wanted.wake_all()
-}
+  fn request(self) -> Request? { @request }
 
-// Cuts the rest short, and has the save checked.
-fn Ledger.hurry(edit self) {
-  @has_hurry = @may_write or not @saved.records.is_empty()
-  write_wanted.wake_all()
-}
+  fn last_saved(self) -> Save { @saved }
 
-fn Ledger.status(self) -> Status {
-  Status {
-    is_failing: not @may_write or @has_failed,
-    unsaved_since: @backlog.unsaved_since,
-    first_clash: @findings.first_clash(),
+  // A save that has gone is written again, and so is one that this game hasn't managed to write.
+  fn end_check(edit self, is_still_saved: Bool) {
+    (@request, @is_gone) = (none, not is_still_saved)
+    if @is_gone { @backlog.add_change(Clock.monotonic()) }
+    if @phase is :waiting | :behind { @backlog.add_rewrite() }
+    changed.wake_all()
   }
-}
 
-fn Ledger.last_saved(self) -> Save { @saved }
+  // For a waiting game, this is the attempt at whatever is waiting to be written.
+  fn begin_take_over(edit self) {
+    @phase = :taking_over
+    @backlog.begin_attempt()
+  }
 
-fn Ledger.on_disk(self) -> Records {
-  if @is_gone { Map() } else { @saved.records }
-}
+  fn accept(edit self, found: Save) -> Bool {
+    claim @findings.comparison == @latest.compare(found, @saved)
+      and result == @findings.comparison.clashes.is_empty()
 
-fn Ledger.is_pending(self) -> Bool { @may_write and @backlog.wants_write() }
+    @findings.compare(@latest, found, loaded: @saved)
+    @findings.comparison.clashes.is_empty()
+  }
 
-fn Ledger.is_hurried(self) -> Bool { @has_hurry }
+  fn end_take_over(edit self, outcome: TakeOver) {
+    if outcome is not :refused { @findings.forget_clashes() }
+    if outcome is :done(loss) {
+      (@phase, @findings.loss) = (:behind, loss)
+      @backlog.add_rewrite()
+    } else {
+      @phase = :waiting
+    }
 
-fn Ledger.is_busy(self) -> Bool { @has_hurry or @is_pending() or @is_writing }
+    changed.wake_all()  // A loss has to be shown before the next key takes it away.
+  }
 
-fn Ledger.close(edit self) {
-  @is_over = true
-  write_wanted.wake_all()
-}
+  fn begin_write(edit self) -> (Save, Records)? {
+    if not @wants_write() { return none }
+    @phase = if @phase is :keeping_up { :writing } else { :catching_up }
+    @backlog.begin_attempt()
+    (@latest, @findings.comparison.news)
+  }
 
-fn Ledger.is_closed(self) -> Bool { @is_over }
-
-// A save that has gone is written again, and so is one whose last write failed.
-fn Ledger.end_check(edit self, is_still_saved: Bool) {
-  (@has_hurry, @is_gone) = (false, not is_still_saved)
-  if @has_failed { @backlog.add_rewrite() }
-  if @is_gone { @want_write() }
-  changed.wake_all()
-}
-
-fn Ledger.begin_write(edit self) -> (Save, Records) {
-  @backlog.begin_attempt()
-  @is_writing = true
-  (@latest, @findings.comparison.news)
-}
-
-// `written` is none if the write failed.
-fn Ledger.end_write(edit self, take written: Save?) {
-  (@is_writing, @has_failed) = (false, written is none)
-  if take written is some(now) {
-    (@saved, @is_gone) = (now, false)
+  fn confirm_write(edit self, take written: Save) {
+    (@phase, @saved, @is_gone) = (:keeping_up, written, false)
     @backlog.confirm_attempt()
+    changed.wake_all()
   }
 
-  changed.wake_all()
-}
-
-// Returns whether this game may write over the save that it has found.
-fn Ledger.accept(edit self, found: Save) -> Bool {
-  claim @findings.comparison == @latest.compare(found, @saved)
-    and result == @findings.comparison.clashes.is_empty()
-
-  @findings.compare(@latest, found, loaded: @saved)
-  @findings.comparison.clashes.is_empty()
-}
-
-// The game is now waiting for some other reason, or not at all.
-fn Ledger.forget_clashes(edit self) { @findings.forget_clashes() }
-
-// The screen has to show this before the next key, which would take it away.
-fn Ledger.note_loss(edit self, loss: Loss?) {
-  @findings.loss = loss
-  changed.wake_all()
-}
-
-fn Ledger.take_findings(edit self) -> (Records, Loss?) {
-  news = @findings.take_news(@latest, loaded: @saved)
-  if not news.is_empty() {
-    (@latest, @saved) = (@latest.taking_in(news), @saved.taking_in(@findings.as_found(news)))
-    @backlog.add_rewrite()  // Every write has included the news, so it isn't a change.
-    write_wanted.wake_all()
+  fn fail_write(edit self) {
+    @phase = :behind
+    changed.wake_all()
   }
-
-  (news, @findings.loss.take())
 }

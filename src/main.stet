@@ -12,7 +12,7 @@ import terminal
 import extra/term_ui as ui
 import ./app { App }
 import ./autosave
-import ./ledger { Autosave, Ledger }
+import ./ledger { Autosave, Ledger, Saver }
 import ./save_folder
 import ./view
 
@@ -34,7 +34,7 @@ const time_to_stop = 20s
 fn play(after_view: concurrent fn(App)) -> ui.Ending {
   (opened, access) = save_folder.open()
   options = ui.Options { uses_mouse: false, uses_alt: false, redraw_on: ledger.changed }
-  with Autosave = Ledger.new(opened, access) {
+  with Autosave, Saver = Ledger.new(opened, access) {
     autosave.during(access, () => {
       var app = copy opened
       ui.run(edit app, options, (edit draft, edit provider) => {
