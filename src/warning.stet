@@ -56,8 +56,8 @@ pub fn label() {
 // Writes in the top line's gap until the next frame. term_ui draws none before it has handled all
 // the keys that came at once, which in a long game can take seconds.
 fn write_between_keys() {
-  middle = ScreenIo.size().0 / 2
-  write_on_top_line(middle - 1, [padded()])  // The words begin in the middle, after their space.
+  (columns, _) = ScreenIo.size()
+  write_on_top_line(columns / 2, [padded()])  // So the words begin the line's right half.
   ui.repaint()
 }
 
@@ -68,7 +68,7 @@ pub fn write_while_waiting() {
   line.put(0, 0, " Waiting for the disk".pad_end(columns), ink(picture.mist))
   warning = padded()
   line.put(columns - warning.text.size, 0, warning.text, warning.style)
-  write_on_top_line(0, line.runs()[0])
+  write_on_top_line(1, line.runs()[0])
 }
 
 // The same, in a key's handler. The game may go on, and then the top line has to be put back.
@@ -79,7 +79,7 @@ pub fn write_while_key_waits() {
 
 fn padded() -> Run { Run { text: " {words} ", style: ink(color) } }
 
-// Goes behind term_ui's back. `column` counts from 0, and the terminal from 1.
+// Goes behind term_ui's back. `column` counts from 1, as the terminal does.
 fn write_on_top_line(column: Int, runs: [Run]) {
-  _ = ScreenIo.draw("\x1b[1;{column + 1}H" + tui.format_runs(runs, ScreenIo.palette()))
+  _ = ScreenIo.draw("\x1b[1;{column}H" + tui.format_runs(runs, ScreenIo.palette()))
 }
